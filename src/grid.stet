@@ -1,0 +1,33 @@
+// What lies on the grid: the ordered region, and the scenes. Column 0, row 0 is the top left of the
+// region's drawing. Columns run east and rows run south.
+import time { Date }
+
+// A drawing of the ordered area, in which `#` is an ordered cell.
+pub data Region { rows: List<Text> }
+
+pub fn Region.has(self, column: Int, row: Int) -> Bool {
+  0 <= row < @rows.size and 0 <= column < @rows[row].size and @rows[row][column] == '#'
+}
+
+// Names are printed in CSV and in messages, so they hold nothing that would need quoting there.
+pub type SceneName = Text where is_scene_name(it)
+
+fn is_scene_name(name: Str) -> Bool {
+  first = name.get(0) else return false
+  is_alphanumeric(first)
+    and name.bytes.all(byte => is_alphanumeric(byte) or byte is '_' | '-' | '.' | ':')
+}
+
+fn is_alphanumeric(byte: u8) -> Bool { byte.is_letter() or byte.is_digit() }
+
+// One picture. In its mask, `o` is clear, `x` is cloud and `.` is outside the footprint. The mask's
+// top left is at column `left` and row `top`, and it may reach past any side of the region.
+pub data Scene { name: SceneName, taken: Date, left: i32, top: i32, mask: List<Text> }
+
+pub fn Scene.is_clear_at(self, column: Int, row: Int) -> Bool {
+  top = Int(@top)
+  left = Int(@left)
+  top <= row < top + @mask.size
+    and left <= column < left + @mask[row - top].size
+    and @mask[row - top][column - left] == 'o'
+}

@@ -1,0 +1,82 @@
+// Reads the two kinds of file that people write: a region, and a list of scenes.
+import time { Date }
+import ./grid { Region, Scene, SceneName }
+
+pub table Problem | message: Str {
+  bad_region_cell | "a region has only # (ordered) and . (not ordered)"
+  empty_region    | "the region has no ordered cell (#)"
+  uneven_rows     | "this row isn't as long as the one above"
+  bad_header      | "expected: scene NAME DATE COLUMN ROW"
+  bad_name        | "a name starts with a letter or a digit, and has only those and _ - . :"
+  bad_date        | "expected a date such as 2026-06-01"
+  bad_position    | "a column or a row is a whole number from -2147483648 to 2147483647"
+  bad_mask_cell   | "a mask has only o (clear), x (cloud) and . (outside the footprint)"
+  empty_mask      | "this scene has no mask"
+}
+
+pub data Mistake { line_number: Int, problem: Problem }
+
+data Line { number: Int, text: Str }
+
+const region_cells = ascii_set("#.")
+const mask_cells = ascii_set("ox.")
+
+pub fn region(text: Str) -> Region {
+  rows = drawing(content_lines(text), region_cells, :bad_region_cell)
+  if not rows.any(row => row.has('#')) { fail Mistake { line_number: 1, problem: :empty_region } }
+  Region { rows }
+}
+
+pub fn scenes(text: Str) -> List<Scene> {
+  lines = content_lines(text)
+  var found = List<Scene>(), start = 0
+  while start < lines.size {
+    var end = start + 1
+    while end < lines.size and not lines[end].text.starts_with("scene") { end += 1 }
+    found.push(scene(lines[start], lines[start + 1..end]))
+    start = end
+  }
+
+  found
+}
+
+fn scene(header: Line, mask_lines: [Line]) -> Scene {
+  words = header.text.words().list()
+  ["scene", name, date, column, row] = words else fail header.mistake(:bad_header)
+  if mask_lines.is_empty() { fail header.mistake(:empty_mask) }
+  Scene {
+    name: SceneName.of(name) else fail header.mistake(:bad_name),
+    taken: Date.parse(date) else fail header.mistake(:bad_date),
+    left: position(column) else fail header.mistake(:bad_position),
+    top: position(row) else fail header.mistake(:bad_position),
+    mask: drawing(mask_lines, mask_cells, :bad_mask_cell),
+  }
+}
+
+fn position(word: Str) -> i32? { i32.of(try word.to_int()) }
+
+// Reads a rectangle of cells.
+fn drawing(lines: [Line], cells: AsciiSet, bad_cell: Problem) -> List<Text> {
+  var rows = List<Text>()
+  for line in lines {
+    if not line.text.bytes.all(byte => cells.has(byte)) { fail line.mistake(bad_cell) }
+    if line.text.size != lines[0].text.size { fail line.mistake(:uneven_rows) }
+    rows.push(line.text)
+  }
+
+  rows
+}
+
+// Leaves out a byte-order mark, blank lines, comments and the spaces around each line.
+fn content_lines(text: Str) -> List<Line> {
+  var lines = List<Line>()
+  for index, line in text.trim_prefix("\u{feff}").lines() {
+    content = line.trim()
+    if content.is_empty() or content.starts_with("//") { continue }
+    lines.push(Line { number: index + 1, text: content })
+  }
+
+  lines
+}
+
+fn Line.mistake(self, problem: Problem) -> Mistake { Mistake { line_number: @number, problem } }

@@ -1,0 +1,54 @@
+test "a region is read without its comments and blank lines" {
+  found = region("\u{feff}// The north wood\r\n.##\r\n\r\n  ##. \r\n")
+  expect found == Region { rows: [".##", "##."] }
+  expect found.has(1, 0) and found.has(0, 1)
+  expect not found.has(0, 0) and not found.has(3, 0) and not found.has(1, -1)
+}
+
+expect region("##\n#o") fails Mistake { line_number: 2, problem: :bad_region_cell }
+expect region("##\n\n#") fails Mistake { line_number: 3, problem: :uneven_rows }
+expect region(each("", "..\n..")) fails Mistake { line_number: 1, problem: :empty_region }
+
+test "each scene has a header and a mask" {
+  [first, second] = scenes("scene A-1 2026-06-01 -1 2\nox\n.o\n\nscene b 2026-06-02 0 0\nx")
+    else panic("there are two scenes")
+  expect first.name == "A-1" and "{first.taken}" == "2026-06-01"
+  expect first.is_clear_at(-1, 2) and first.is_clear_at(0, 3)
+  expect not first.is_clear_at(0, 2) and not first.is_clear_at(-1, 3)
+  expect not first.is_clear_at(1, 3) and not first.is_clear_at(0, 4)
+  expect second.mask == ["x"]
+}
+
+expect scenes("// No passes today\n").is_empty()
+
+table Malformed  | text: Str                            | line: Int | problem: Problem {
+  no_header      | "oo\noo"                             | 1         | :bad_header
+  short_header   | "scene a 2026-06-01 0\no"            | 1         | :bad_header
+  formula_name   | "scene =a 2026-06-01 0 0\no"         | 1         | :bad_name
+  comma_in_name  | "scene a,b 2026-06-01 0 0\no"        | 1         | :bad_name
+  no_such_day    | "scene a 2026-02-30 0 0\no"          | 1         | :bad_date
+  far_column     | "scene a 2026-06-01 2147483648 0\no" | 1         | :bad_position
+  fraction       | "scene a 2026-06-01 0 1.5\no"        | 1         | :bad_position
+  no_mask        | "scene a 2026-06-01 0 0\nscene"      | 1         | :empty_mask
+  region_as_mask | "scene a 2026-06-01 0 0\n##"         | 2         | :bad_mask_cell
+  cut_short      | "scene a 2026-06-01 0 0\nooo\no"     | 3         | :uneven_rows
+}
+
+test "a mistake in a scene is reported with its line" {
+  case = each(Malformed.all)
+  found: Mistake? = {
+    _ = scenes(case.text)
+    none
+  } catch mistake {
+    mistake
+  }
+
+  expect found == Mistake { line_number: case.line, problem: case.problem }
+}
+
+test "damaged input is read or refused, and never panics" (position: u16, new_byte: u8?) {
+  var input = copy "// a\nscene a 2026-06-01 -1 2\nox\n.o\nscene b 2026-06-02 0 0\nx\n".bytes
+  index = Int(position) % input.size
+  if new_byte is some(byte) { input[index] = byte } else { input.truncate(index) }
+  _ = scenes(input.utf8_lossy()) catch Mistake(_) { return }
+}
