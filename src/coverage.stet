@@ -1,0 +1,141 @@
+// Which cells of a region some scenes show clear. It knows nothing about dates.
+import ./grid { Region, Scene }
+
+pub type CellState = unordered | outstanding | covered
+
+// `looks` says how many of the scenes show each ordered cell clear, so that adding or dropping a
+// scene takes time for that scene alone.
+pub type Coverage {
+  pub readonly region: Region,
+  pub readonly scenes: List<Scene>,
+  looks: List<List<Int>>,
+}
+  claim has_shape(@looks, @region)
+  claim every row, line in @looks {
+    every column, count in line {
+      count == @scenes.count(scene => scene.is_clear_at(column, row))
+    }
+  }
+
+spec fn has_shape(looks: [List<Int>], region: Region) -> Bool {
+  looks.size == region.rows.size and every row, line in looks { line.size == region.rows[row].size }
+}
+
+pub spec fn is_shown(scenes: [Scene], column: Int, row: Int) -> Bool {
+  any scene in scenes { scene.is_clear_at(column, row) }
+}
+
+pub spec fn covers(scenes: [Scene], region: Region) -> Bool {
+  every row, line in region.rows {
+    every column in 0..line.size {
+      if region.has(column, row) { is_shown(scenes, column, row) }
+    }
+  }
+}
+
+pub fn Coverage.new(region: Region) -> Coverage {
+  claim result.region == region and result.scenes.is_empty()
+
+  Coverage { region, scenes: [], looks: region.rows.map(line => List.filled(line.size, 0)) }
+}
+
+pub fn Coverage.add(edit self, take scene: Scene) {
+  claim @region == old @region and @scenes == old @scenes + [old scene]
+
+  count_scene(edit @looks, scene, 1)
+  @scenes.push(scene)
+}
+
+// Drops the scenes that don't pass the test.
+pub fn Coverage.retain(edit self, keeps: pure fn(Scene) -> Bool) {
+  claim @region == old @region and @scenes == (old @scenes).filter(keeps)
+
+  for at, scene in @scenes {
+    invariant has_shape(@looks, @region)
+    invariant every row, line in @looks {
+      every column, count in line {
+        count
+          == @scenes[..at].filter(keeps).count(kept => kept.is_clear_at(column, row))
+            + @scenes[at..].count(rest => rest.is_clear_at(column, row))
+      }
+    }
+
+    if not keeps(scene) { count_scene(edit @looks, scene, -1) }
+  }
+
+  @scenes.retain(keeps)
+}
+
+// Adds `change` to each cell that the scene shows clear.
+fn count_scene(edit looks: List<List<Int>>, scene: Scene, change: Int) {
+  claim looks.size == (old looks).size
+  claim every row, line in looks { line.size == (old looks)[row].size }
+  claim every row, line in looks {
+    every column, count in line {
+      count == (old looks)[row][column] + if scene.is_clear_at(column, row) { change } else { 0 }
+    }
+  }
+
+  (top, bottom) = overlap(scene.top, scene.mask.size, looks.size)
+  for row in top..bottom { count_row(edit looks[row], scene, row, change) }
+}
+
+fn count_row(edit line: List<Int>, scene: Scene, row: Int, change: Int) {
+  require scene.top <= row < scene.top + scene.mask.size
+  claim line.size == (old line).size
+  claim every column, count in line {
+    count == (old line)[column] + if scene.is_clear_at(column, row) { change } else { 0 }
+  }
+
+  (left, right) = overlap(scene.left, scene.mask[row - scene.top].size, line.size)
+  for column in left..right {
+    if scene.is_clear_at(column, row) { line[column] += change }
+  }
+}
+
+// Returns the start and the end of the part of a stretch that lies in 0..limit.
+fn overlap(start: i32, length: Size, limit: Size) -> (Int, Int) {
+  (Int(start).clamp(0, limit), (Int(start) + length).clamp(0, limit))
+}
+
+// Returns the state of each cell of the region's drawing, row by row.
+pub fn Coverage.states(self) -> List<List<CellState>> {
+  claim result.size == @region.rows.size
+  claim every row, line in result { line.size == @region.rows[row].size }
+  claim every row, line in result {
+    every column, state in line {
+      (state != :unordered) == @region.has(column, row)
+        and (state == :covered) == (@region.has(column, row) and is_shown(@scenes, column, row))
+    }
+  }
+
+  List.filled_by(@looks.size, row => {
+    List.filled_by(@looks[row].size, column => @state_at(column, row))
+  })
+}
+
+fn Coverage.state_at(self, column: Int, row: Int) -> CellState {
+  if not @region.has(column, row) { return :unordered }
+  if @looks[row][column] > 0 { :covered } else { :outstanding }
+}
+
+pub data Counts { covered: Int, outstanding: Int }
+
+pub fn Coverage.counts(self) -> Counts {
+  claim result.covered + result.outstanding
+    == @region.rows.sum(line => line.bytes.count(byte => byte == '#'))
+
+  states = @states()
+  Counts {
+    covered: states.sum(line => line.count(state => state == :covered)),
+    outstanding: states.sum(line => line.count(state => state == :outstanding)),
+  }
+}
+
+pub fn Coverage.is_full(self) -> Bool {
+  claim result == covers(@scenes, @region)
+
+  every row, line in @looks {
+    every column in 0..line.size { @state_at(column, row) != :outstanding }
+  }
+}
