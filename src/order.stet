@@ -1,0 +1,145 @@
+// An order's life: scenes arrive, days pass, and old scenes are dropped until the rest cover it.
+import time { Date, days_between }
+import ./coverage { Coverage, covers }
+import ./grid { Region, Scene }
+
+// `span` is the most days that may lie between two of its pictures. `today` is the latest day that
+// the order has been told about, and stops at the day on which it completes.
+pub type Order {
+  pub readonly span: u32,
+  pub readonly today: Date?,
+  pub readonly coverage: Coverage,
+}
+  claim every scene in @coverage.scenes { is_fresh(scene, @today, @span) }
+  claim every method {
+    if (old self).is_complete() { identical(self, old self) }
+  }
+
+fn is_fresh(scene: Scene, today: Date?, span: u32) -> Bool {
+  today is some(day) and 0 <= days_between(scene.taken, day) <= span
+}
+
+// What the customer is promised, whatever the rule for dropping scenes is.
+pub proof fn complete_order_is_clear_and_fits_its_span(order: Order) {
+  require order.is_complete()
+
+  claim covers(order.coverage.scenes, order.coverage.region)
+  claim every a in order.coverage.scenes {
+    every b in order.coverage.scenes { a.taken.day_number() - b.taken.day_number() <= order.span }
+  }
+}
+
+pub fn Order.new(region: Region, span: u32) -> Order {
+  Order { span, today: none, coverage: Coverage.new(region) }
+}
+
+pub fn Order.is_complete(self) -> Bool { @coverage.is_full() }
+
+fn Order.has_reached(self, day: Date) -> Bool {
+  @today is some(today) and days_between(day, today) >= 0
+}
+
+// Moves an open order on to a later day, and drops the scenes that are too old by then.
+pub fn Order.advance(edit self, day: Date) {
+  claim @span == old @span and @coverage.region == old @coverage.region
+  claim if (old self).has_reached(day) or (old self).is_complete() {
+    identical(self, old self)
+  } else {
+    @today == day
+      and @coverage.scenes
+        == (old @coverage.scenes).filter(scene => days_between(scene.taken, day) <= @span)
+  }
+
+  if @has_reached(day) or @is_complete() { return }
+  span = @span
+  @coverage.retain(scene => days_between(scene.taken, day) <= span)
+  @today = day
+}
+
+// Two different scenes have this name.
+pub data Conflict { name: Text }
+
+pub type SkipReason = repeated | too_old | not_needed
+pub data Skipped { name: Text, reason: SkipReason }
+
+// Takes in scenes a day at a time, so that the order completes on the first day that it can, even
+// if several days arrive together. Returns the scenes that it had no use for.
+pub fn Order.feed(edit self, scenes: [Scene]) -> List<Skipped> {
+  claim if fails { identical(self, old self) }
+  claim @span == old @span and @coverage.region == old @coverage.region
+  claim every held in @coverage.scenes { (old @coverage.scenes).has(held) or scenes.has(held) }
+
+  // An open order has lost no scene that's still fresh.
+  claim if succeeds and not @is_complete() {
+    keeps_fresh(self, old @coverage.scenes) and keeps_fresh(self, scenes)
+  }
+
+  if @is_complete() { return skip_all(scenes, :not_needed) }
+  var (arrivals, skipped) = without_repeats(@coverage.scenes, scenes)
+  arrivals.sort_by(scene => scene.taken)
+  spec before = @coverage.scenes
+  for at, scene in arrivals {
+    invariant @span == old @span and @coverage.region == old @coverage.region
+    invariant every held in @coverage.scenes { before.has(held) or arrivals.has(held) }
+    invariant keeps_fresh(self, before) and keeps_fresh(self, arrivals[..at])
+
+    @advance(scene.taken)
+    if not @has_reached(scene.taken) {  // It completed on an earlier day.
+      skipped.append(skip_all(arrivals[at..], :not_needed))
+      break
+    }
+
+    if is_fresh(scene, @today, @span) {
+      @coverage.add(scene)
+    } else {
+      skipped.push(Skipped { name: scene.name, reason: :too_old })
+    }
+  }
+
+  skipped
+}
+
+spec fn keeps_fresh(order: Order, scenes: [Scene]) -> Bool {
+  every scene in scenes {
+    order.has_reached(scene.taken)
+      and if is_fresh(scene, order.today, order.span) { order.coverage.scenes.has(scene) }
+  }
+}
+
+// Splits the offered scenes into the new ones and those that repeat a held or an earlier one.
+fn without_repeats(held: [Scene], offered: [Scene]) -> (List<Scene>, List<Skipped>) {
+  claim if succeeds {
+    every scene in result.0 { offered.has(scene) }
+  }
+
+  claim if succeeds {
+    every scene in offered { held.has(scene) or result.0.has(scene) }
+  }
+
+  var known = Map<Str, read Scene>(), arrivals = List<Scene>(), repeats = List<Skipped>()
+  for scene in held {
+    invariant every _, seen in known { held.has(seen) }
+
+    known[scene.name] = scene
+  }
+
+  for at, scene in offered {
+    invariant every _, seen in known { held.has(seen) or arrivals.has(seen) }
+    invariant every arrival in arrivals { offered.has(arrival) }
+    invariant every done in offered[..at] { held.has(done) or arrivals.has(done) }
+
+    if known.get(scene.name) is some(namesake) {
+      if namesake != scene { fail Conflict { name: scene.name } }
+      repeats.push(Skipped { name: scene.name, reason: :repeated })
+    } else {
+      known[scene.name] = scene
+      arrivals.push(scene)
+    }
+  }
+
+  (arrivals, repeats)
+}
+
+fn skip_all(scenes: [Scene], reason: SkipReason) -> List<Skipped> {
+  scenes.map(scene => Skipped { name: scene.name, reason })
+}

@@ -1,0 +1,114 @@
+import ./samples { Picture, Shape, gaps, june, region, scene }
+
+fn fed(drawing: Str, scenes: [Scene], span: u32 = 30) -> Order {
+  var order = Order.new(region(drawing), span)
+  _ = order.feed(scenes)
+  order
+}
+
+fn Order.names(self) -> Text { @coverage.scenes.map(held => held.name).sorted().join(" ") }
+
+test "pictures thirty days apart fit together, and thirty-one don't" {
+  expect fed("##", [scene("a", 1, "ox"), scene("b", 31, "xo")]).is_complete()
+
+  late = fed("##", [scene("a", 1, "ox"), scene("b", 32, "xo")])
+  expect not late.is_complete() and late.names() == "b"
+}
+
+test "with a span of 0, all the pictures are from one day" {
+  expect fed("##", [scene("a", 1, "ox"), scene("b", 1, "xo")], span: 0).is_complete()
+  expect not fed("##", [scene("a", 1, "ox"), scene("b", 2, "xo")], span: 0).is_complete()
+}
+
+test "a cell reopens when its newest clear picture is too old" {
+  var order = fed("###", [scene("a", 1, "oox"), scene("b", 10, "xox")])
+  order.advance(june(31))
+  expect order.coverage.states()[0] == [:covered, :covered, :outstanding]
+  order.advance(june(32))
+  expect order.coverage.states()[0] == [:outstanding, :covered, :outstanding]
+  order.advance(june(2))
+  expect order.today == june(32)
+}
+
+test "an unsorted backlog completes on the first day that it can" {
+  var order = fed("##", [])
+  skipped = order.feed([scene("c", 90, "xx"), scene("b", 5, "xo"), scene("a", 1, "ox")])
+  expect order.is_complete() and order.today == june(5) and order.names() == "a b"
+  expect skipped == [Skipped { name: "c", reason: :not_needed }]
+}
+
+test "a late scene counts while it's fresh" {
+  var order = fed("##", [scene("a", 40, "ox")])
+  expect order.feed([scene("b", 9, "xo")]) == [Skipped { name: "b", reason: :too_old }]
+  expect not order.is_complete()
+  expect order.feed([scene("c", 10, "xo")]).is_empty()
+  expect order.is_complete() and order.today == june(40)
+}
+
+test "a completed order outlasts its pictures" {
+  var order = fed("#", [scene("a", 1, "o")])
+  order.advance(june(100_000))
+  expect order.feed([scene("a", 100_000, "x")]) == [Skipped { name: "a", reason: :not_needed }]
+  expect order.is_complete() and order.today == june(1) and order.names() == "a"
+}
+
+test "a scene that's fed twice counts once" {
+  var order = fed("##", [scene("a", 1, "ox"), scene("a", 1, "ox")])
+  expect order.feed([scene("a", 1, "ox")]) == [Skipped { name: "a", reason: :repeated }]
+  expect order.names() == "a"
+}
+
+test "a different scene with the same name refuses the whole feed" {
+  var order = fed("##", [scene("a", 1, "ox")])
+  other = each(scene("a", 1, "oo"), scene("a", 2, "ox"), scene("b", 2, "xx"))
+  expect order.feed([scene("b", 2, "xo"), other]) fails Conflict { .. }
+  expect order.names() == "a" and order.today == june(1)
+}
+
+type Day = Int where 1 <= it <= 12
+type ShortSpan = u32 where it <= 5
+type Event = pass(List<(Day, Picture)>) | wait(Day)
+
+// The model forgets nothing. It keeps every scene, and picks out the recent ones when asked.
+type Model { area: Region, span: Int, today: Int = 0, history: List<(Int, Scene)> = [] }
+
+fn Model.recent(self) -> List<Scene> {
+  @history.filter(((day, _)) => @today - @span <= day <= @today).map(((_, shot)) => shot)
+}
+
+fn Model.is_done(self) -> Bool { gaps(@area, @recent()).is_empty() }
+
+fn Model.walk_to(edit self, day: Int) {
+  while @today < day and not @is_done() { @today += 1 }
+}
+
+test "agrees with a model that keeps all history" (
+  shape: Shape,
+  span: ShortSpan,
+  events: List<Event>,
+) {
+  var order = fed(shape.drawing, [], span), model = Model { area: region(shape.drawing), span }
+  for index, event in events {
+    match event {
+      :wait(day) => {
+        order.advance(june(day))
+        model.walk_to(day)
+      }
+      :pass(pictures) => {
+        dated = List.filled_by(pictures.size, at => {
+          (day, picture) = pictures[at]
+          (Int(day), picture.scene("s{index}-{at}", day))
+        })
+
+        _ = order.feed(dated.map(((_, shot)) => shot))
+        if not model.is_done() { model.history.extend(dated) }
+        for (day, _) in dated { model.walk_to(day) }
+      }
+    }
+
+    expect order.is_complete() == model.is_done()
+    expect (order.today else june(0)) == june(model.today)
+    expect gaps(model.area, order.coverage.scenes) == gaps(model.area, model.recent())
+    expect order.coverage.scenes.all(held => model.recent().has(held))
+  }
+}
