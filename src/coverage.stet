@@ -139,3 +139,96 @@ pub fn Coverage.is_full(self) -> Bool {
     every column in 0..line.size { @state_at(column, row) != :outstanding }
   }
 }
+
+// Returns the number of outstanding cells that the scene would cover.
+pub fn Coverage.gain(self, scene: Scene) -> Int {
+  var gain = 0
+  (top, bottom) = overlap(scene.top, scene.mask.size, @looks.size)
+  for row in top..bottom {
+    (left, right) = overlap(scene.left, scene.mask[row - scene.top].size, @looks[row].size)
+    for column in left..right {
+      if scene.is_clear_at(column, row) and @state_at(column, row) == :outstanding { gain += 1 }
+    }
+  }
+
+  gain
+}
+
+// Each of the scenes is the only one to show some ordered cell.
+pub spec fn are_all_needed(scenes: [Scene], region: Region) -> Bool {
+  every scene in scenes { is_needed(scene, scenes, region) }
+}
+
+spec fn is_needed(scene: Scene, scenes: [Scene], region: Region) -> Bool {
+  any row, line in region.rows {
+    any column in 0..line.size {
+      region.has(column, row)
+        and scene.is_clear_at(column, row)
+        and scenes.count(other => other.is_clear_at(column, row)) == 1
+    }
+  }
+}
+
+// Drops every scene that the others make redundant, trying those with the highest rank first.
+pub fn Coverage.drop_redundant(edit self, rank: pure fn(Scene) -> Int) {
+  claim @region == old @region
+  claim every scene in @scenes { (old @scenes).has(scene) }
+  claim if covers(old @scenes, @region) { covers(@scenes, @region) }
+  claim are_all_needed(@scenes, @region)
+
+  spec before = @scenes
+  @scenes.sort_by(rank)
+  for at in reverse 0..@scenes.size {
+    invariant at <= @scenes.size and @region == old @region
+    invariant every scene in @scenes { before.has(scene) }
+    invariant if covers(before, @region) { covers(@scenes, @region) }
+    invariant every later in at..@scenes.size { is_needed(@scenes[later], @scenes, @region) }
+
+    if @needs(@scenes[at]) { continue }
+    spec was = @scenes
+    @swap_remove(at)
+    prove every later in at + 1..was.size { is_needed(was[later], @scenes, @region) } by {
+      stays_needed(was[later], was[at], was, @scenes, @region)
+    }
+  }
+}
+
+spec fn is_one_fewer(after: [Scene], before: [Scene], gone: Scene, region: Region) -> Bool {
+  every row, line in region.rows {
+    every column in 0..line.size {
+      after.count(scene => scene.is_clear_at(column, row)) + Int(gone.is_clear_at(column, row))
+        == before.count(scene => scene.is_clear_at(column, row))
+    }
+  }
+}
+
+// A redundant scene can't show the cell for which another is needed.
+proof fn stays_needed(kept: Scene, gone: Scene, before: [Scene], after: [Scene], region: Region) {
+  require is_needed(kept, before, region), not is_needed(gone, before, region)
+  require is_one_fewer(after, before, gone, region)
+  claim is_needed(kept, after, region)
+}
+
+fn Coverage.needs(self, scene: Scene) -> Bool {
+  claim result == is_needed(scene, @scenes, @region)
+
+  (top, bottom) = overlap(scene.top, scene.mask.size, @looks.size)
+  for row in top..bottom {
+    (left, right) = overlap(scene.left, scene.mask[row - scene.top].size, @looks[row].size)
+    for column in left..right {
+      if @region.has(column, row) and scene.is_clear_at(column, row) and @looks[row][column] == 1 {
+        return true
+      }
+    }
+  }
+
+  false
+}
+
+fn Coverage.swap_remove(edit self, at: Int) {
+  require 0 <= at < @scenes.size
+  claim is_one_fewer(@scenes, old @scenes, (old @scenes)[at], @region)
+
+  count_scene(edit @looks, @scenes[at], -1)
+  _ = @scenes.swap_remove(at)
+}

@@ -1,10 +1,12 @@
 // An order's life: scenes arrive, days pass, and old scenes are dropped until the rest cover it.
 import time { Date, days_between }
-import ./coverage { Coverage, covers }
+import ./coverage { Coverage, are_all_needed, covers }
+import ./delivery
 import ./grid { Region, Scene }
 
 // `span` is the most days that may lie between two of its pictures. `today` is the latest day that
-// the order has been told about, and stops at the day on which it completes.
+// the order has been told about, and stops at the day on which it completes. From then on,
+// it holds just the scenes to deliver.
 pub type Order {
   pub readonly span: u32,
   pub readonly today: Date?,
@@ -74,6 +76,11 @@ pub fn Order.feed(edit self, scenes: [Scene]) -> List<Skipped> {
     keeps_fresh(self, old @coverage.scenes) and keeps_fresh(self, scenes)
   }
 
+  // An order that this call completes is left with just the scenes to deliver.
+  claim if @is_complete() and not (old self).is_complete() {
+    are_all_needed(@coverage.scenes, @coverage.region)
+  }
+
   if @is_complete() { return skip_all(scenes, :not_needed) }
   var (arrivals, skipped) = without_repeats(@coverage.scenes, scenes)
   arrivals.sort_by(scene => scene.taken)
@@ -96,6 +103,7 @@ pub fn Order.feed(edit self, scenes: [Scene]) -> List<Skipped> {
     }
   }
 
+  if @is_complete() { delivery.narrow(edit @coverage) }
   skipped
 }
 

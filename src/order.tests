@@ -37,6 +37,11 @@ test "an unsorted backlog completes on the first day that it can" {
   expect skipped == [Skipped { name: "c", reason: :not_needed }]
 }
 
+test "the delivery is chosen from all of the last day's scenes" {
+  scenes = [scene("a", 1, "ox"), scene("b", 2, "xo"), scene("c", 2, "oo"), scene("d", 3, "oo")]
+  expect fed("##", scenes).names() == "c"
+}
+
 test "a late scene counts while it's fresh" {
   var order = fed("##", [scene("a", 40, "ox")])
   expect order.feed([scene("b", 9, "xo")]) == [Skipped { name: "b", reason: :too_old }]
