@@ -35,6 +35,27 @@ pub fn Order.new(region: Region, span: u32) -> Order {
   Order { span, today: none, coverage: Coverage.new(region) }
 }
 
+// Rebuilds a saved order. Returns none if it couldn't have held one of these scenes.
+pub fn Order.restore(region: Region, span: u32, today: Date?, take scenes: List<Scene>) -> Order? {
+  claim (result is not none) == every scene in old scenes { is_fresh(scene, today, span) }
+  claim if result is some(order) {
+    order.span == span
+      and order.today == today
+      and order.coverage.region == region
+      and order.coverage.scenes == old scenes
+  }
+
+  if not scenes.all(scene => is_fresh(scene, today, span)) { return none }
+  var restored = Coverage.new(region)
+  for at, scene in take scenes {
+    invariant restored.region == region and restored.scenes == (old scenes)[..at]
+
+    restored.add(scene)
+  }
+
+  Order { span, today, coverage: restored }
+}
+
 pub fn Order.is_complete(self) -> Bool { @coverage.is_full() }
 
 fn Order.has_reached(self, day: Date) -> Bool {

@@ -1,0 +1,26 @@
+import ./samples { Picture, Shape, june, region, scene, scenes_of }
+
+const first_release = `{"span":30,"today":"2026-06-03","region":{"rows":["##"]},"scenes":[`
+  + `{"name":"a","taken":"2026-06-01","left":0,"top":0,"mask":["ox"]}]}`
+
+test "a file from the first release is read" {
+  loaded = decode(first_release)
+  expect loaded.span == 30 and loaded.today == june(3)
+  expect loaded.coverage.region == region("##") and loaded.coverage.scenes == [scene("a", 1, "ox")]
+}
+
+test "a file that's cut short, or whose scene is too old or too new, is refused" {
+  contents = each(
+    "",
+    first_release.first_bytes(80),
+    first_release.replace("2026-06-01", "2026-05-03"),
+    first_release.replace("2026-06-01", "2026-06-04"),
+  )
+  expect decode(contents) fails Unreadable { .. }
+}
+
+test "an order reads back as it was saved" (shape: Shape, span: u32, pictures: List<Picture>) {
+  var saving = Order.new(region(shape.drawing), span)
+  _ = saving.feed(scenes_of(pictures))
+  expect decode(encode(saving)) == saving
+}
