@@ -1,0 +1,64 @@
+// What the commands print.
+import ./coverage { CellState }
+import ./order { Order, SkipReason, Skipped }
+
+pub fn summary(of: Order) -> Text {
+  day = if of.today is some(today) { "{today}" } else { "No scenes yet" }
+  counts = of.coverage.counts()
+  if of.is_complete() {
+    scene_count = of.coverage.scenes.size.with_noun("scene", "scenes")
+    return "{day}: complete, {cells(counts.covered)} covered by {scene_count}\n"
+  }
+
+  ordered = cells(counts.covered + counts.outstanding)
+  "{day}: {counts.covered} of {ordered} covered, {counts.outstanding} outstanding\n"
+}
+
+fn cells(count: Int) -> Text { count.with_noun("cell", "cells") }
+
+table mark(state: CellState) -> u8 {
+  :unordered   => '.'
+  :outstanding => '#'
+  :covered     => 'o'
+}
+
+pub fn map(of: Order) -> Text {
+  var drawing = ""
+  for line in of.coverage.states() {
+    for state in line { drawing.push_char(Char(mark(state))) }
+    drawing.add("\n")
+  }
+
+  drawing
+}
+
+// Lists a completed order's scenes as CSV, oldest first. An open order has no list.
+pub fn delivery(of: Order) -> Text? {
+  claim (result is not none) == of.is_complete()
+
+  if not of.is_complete() { return none }
+  rows = of.coverage.scenes.map(scene => "{scene.taken},{scene.name}\n")
+  "taken,scene\n" + rows.sorted().join("")
+}
+
+table explanation(reason: SkipReason) -> Str {
+  :repeated   => "it was added before"
+  :too_old    => "it's too old"
+  :not_needed => "the order is complete"
+}
+
+// Describes what a command did to an order whose cells were in the states `before`.
+pub fn change(before: [List<CellState>], after: Order, skipped: [Skipped]) -> Text {
+  var gained = 0, reopened = 0
+  for row, line in after.coverage.states() {
+    for column, state in line {
+      if state == before[row][column] { continue }
+      if state == :covered { gained += 1 } else { reopened += 1 }
+    }
+  }
+
+  skipped.map(scene => "Skipped {scene.name}: {explanation(scene.reason)}\n").join("")
+    + "{cells(gained)} newly covered, {reopened} reopened\n"
+    + summary(after)
+    + (delivery(after) else "")
+}
