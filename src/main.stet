@@ -4,7 +4,7 @@ import io
 import system
 import time { Date }
 import ./grid { Scene }
-import ./order { Conflict, Order, Skipped }
+import ./order { Conflict, Order, Skipped, WithdrawError }
 import ./parse
 import ./report
 import ./saved
@@ -13,6 +13,8 @@ import ./saved
 type Command =
   | new(order: cli.File, region: cli.FileOrDash, New)  // start an order for a region
   | add(order: cli.File, scenes: SceneFiles)  // feed in scenes and their cloud masks
+  | advance(order: cli.File, date: Date)  // move on to a day that had no pass
+  | withdraw(order: cli.File, scene: Text)  // take back a scene that was wrong
   | status(order: cli.File)  // count the covered and outstanding cells
   | map(order: cli.File)  // draw the covered (o) and outstanding (#) cells
   | deliver(order: cli.File)  // list a completed order's scenes as CSV
@@ -80,6 +82,23 @@ fn add(file: cli.File, scene_files: [cli.FileOrDash]) -> Text {
   }
 }
 
+fn advance(file: cli.File, day: Date) -> Text {
+  if is_in_future(day) { fail Refused { message: "{day} is in the future" } }
+  change(file, (edit current) => {
+    current.advance(day)
+    []
+  })
+}
+
+fn withdraw(file: cli.File, name: Str) -> Text {
+  change(file, (edit current) => {
+    current.withdraw(name)
+    []
+  }) catch WithdrawError(reason) {
+    fail Refused { message: "can't withdraw {name}: {reason.message}" }
+  }
+}
+
 // Returns what to print.
 fn run(command: Command) -> Text {
   match command {
@@ -89,6 +108,8 @@ fn run(command: Command) -> Text {
       report.summary(created)
     }
     :add(file, scene_files) => add(file, scene_files)
+    :advance(file, day) => advance(file, day)
+    :withdraw(file, name) => withdraw(file, name)
     :status(file) => report.summary(load(file))
     :map(file) => report.map(load(file))
     :deliver(file) => report.delivery(load(file))

@@ -60,6 +60,27 @@ test "an order's own span decides when cells reopen" with scenarios {
   })
 }
 
+test "cells reopen on a day with no pass" with scenarios {
+  with_order(() => {
+    _ = output("add o west east")
+    reopened = "2020-07-02: 1 of 5 cells covered, 4 outstanding\n"
+    expect output("advance o 2020-07-01").starts_with("0 cells newly covered, 0 reopened\n")
+    expect output("advance o 2020-07-02") == "0 cells newly covered, 3 reopened\n{reopened}"
+    expect output("advance o 2020-06-01") == "0 cells newly covered, 0 reopened\n{reopened}"
+    expect_failure("advance o 2202-07-03", 1, "2202-07-03 is in the future")
+  })
+}
+
+test "a wrong mask is withdrawn and corrected, but only while the order is open" with scenarios {
+  with_order(() => {
+    _ = output("add o west east")
+    expect_failure("withdraw o s", 1, "can't withdraw s: the order holds no such scene")
+    expect output("withdraw o w").starts_with("0 cells newly covered, 3 reopened\n")
+    expect output("add o -", "scene w 2020-06-01 0 0\noo\noo").contains("2020-06-20: complete")
+    expect_failure("withdraw o w", 1, "can't withdraw w: the order is complete")
+  })
+}
+
 test "a bad scene refuses the whole feed" with scenarios {
   with_order(() => {
     _ = output("add o west")
@@ -103,6 +124,8 @@ table Concurrent | arguments: Str {
   create_other   | "new p wood --days 7"
   add_west       | "add o west"
   add_rest       | "add o east south"
+  advance        | "advance o 2020-07-02"
+  withdraw       | "withdraw o w"
   read           | "status o"
 }
 
@@ -113,6 +136,6 @@ test "two commands at once act as if one ran after the other" with scenarios {
 }
 
 test "whatever fails, the order is the old one or the new one" with scenarios {
-  command = each("new p wood", "add o west", "add o west east south")
+  command = each("new p wood", "add o west", "add o west east south", "advance o 2020-07-02")
   with_order(() => check_all_or_nothing(command))
 }

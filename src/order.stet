@@ -79,6 +79,27 @@ pub fn Order.advance(edit self, day: Date) {
   @today = day
 }
 
+pub table WithdrawError | message: Str {
+  complete              | "the order is complete"
+  not_held              | "the order holds no such scene"
+}
+
+// Takes back a scene that was added by mistake, or whose cloud mask was wrong.
+pub fn Order.withdraw(edit self, name: Str) {
+  claim succeeds
+    == (not (old self).is_complete() and (old @coverage.scenes).any(scene => scene.name == name))
+  claim if fails { identical(self, old self) }
+  claim if succeeds {
+    @coverage.scenes == (old @coverage.scenes).filter(scene => scene.name != name)
+  }
+
+  claim @span == old @span and @today == old @today and @coverage.region == old @coverage.region
+
+  if @is_complete() { fail WithdrawError.complete }
+  if not @coverage.scenes.any(scene => scene.name == name) { fail WithdrawError.not_held }
+  @coverage.retain(scene => scene.name != name)
+}
+
 // Two different scenes have this name.
 pub data Conflict { name: Text }
 

@@ -72,7 +72,7 @@ test "a different scene with the same name refuses the whole feed" {
 
 type Day = Int where 1 <= it <= 12
 type ShortSpan = u32 where it <= 5
-type Event = pass(List<(Day, Picture)>) | wait(Day)
+type Event = pass(List<(Day, Picture)>) | wait(Day) | withdraw(Day)
 
 // The model forgets nothing. It keeps every scene, and picks out the recent ones when asked.
 type Model { area: Region, span: Int, today: Int = 0, history: List<(Int, Scene)> = [] }
@@ -98,6 +98,15 @@ test "agrees with a model that keeps all history" (
       :wait(day) => {
         order.advance(june(day))
         model.walk_to(day)
+      }
+      :withdraw(day) => if model.recent().first_where(shot => shot.taken == june(day))
+          is some(wrong) {
+        if model.is_done() {
+          expect order.withdraw(wrong.name) fails :complete
+        } else {
+          order.withdraw(wrong.name)
+          model.history.retain(((_, shot)) => shot != wrong)
+        }
       }
       :pass(pictures) => {
         dated = List.filled_by(pictures.size, at => {
