@@ -8,6 +8,7 @@ import ./order { Conflict, Order, Skipped, WithdrawError }
 import ./parse
 import ./report
 import ./saved
+import ./strips { Width }
 
 // Collects the cloud-free parts of satellite passes until a mapping order is covered.
 type Command =
@@ -17,6 +18,7 @@ type Command =
   | withdraw(order: cli.File, scene: Text)  // take back a scene that was wrong
   | status(order: cli.File)  // count the covered and outstanding cells
   | map(order: cli.File)  // draw the covered (o) and outstanding (#) cells
+  | strips(order: cli.File, Strips)  // list the strips to request next as CSV
   | deliver(order: cli.File)  // list a completed order's scenes as CSV
 
 type SceneFiles = List<cli.FileOrDash> where it.size > 0
@@ -25,8 +27,15 @@ data New {
   days: u32 = 30,  // the most days between any two pictures
 }
 
+data Strips {
+  width: Width = 10,  // the most columns in a strip
+  bridge: u32 = 0,    // run a strip on through up to N rows that have no gap
+  on: Date?,          // include the cells that will have reopened by this day
+}
+
 Command is cli.Cli
 New is cli.Cli
+Strips is cli.Cli { on as "--on DATE" }
 
 // A command that can't be done, and the reason to give the user. It has changed nothing.
 data Refused { message: Text }
@@ -112,6 +121,11 @@ fn run(command: Command) -> Text {
     :withdraw(file, name) => withdraw(file, name)
     :status(file) => report.summary(load(file))
     :map(file) => report.map(load(file))
+    :strips(file, options) => {
+      var ahead = load(file)
+      if options.on is some(day) { ahead.advance(day) }
+      report.requests(ahead, options.width, options.bridge)
+    }
     :deliver(file) => report.delivery(load(file))
       else fail Refused { message: "{file.text()} isn't complete yet" }
   }

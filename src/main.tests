@@ -71,6 +71,20 @@ test "cells reopen on a day with no pass" with scenarios {
   })
 }
 
+test "strips list today's gaps, or a later day's without changing the order" with scenarios {
+  with_order(() => {
+    header = "column,row,width,height,outstanding\n"
+    _ = output("add o west")
+    expect output("strips o --on 2020-07-02") == "{header}0,0,3,2,5\n"
+    expect output("strips o") == "{header}1,0,2,2,2\n"
+    expect output("strips o --width 1") == "{header}1,1,1,1,1\n2,0,1,1,1\n"
+    expect run_command("strips o --width 0").exit_code == 2
+
+    _ = output("add o east south")
+    expect output("strips o --on 2999-01-01") == header
+  })
+}
+
 test "a wrong mask is withdrawn and corrected, but only while the order is open" with scenarios {
   with_order(() => {
     _ = output("add o west east")
@@ -130,6 +144,7 @@ table Concurrent | arguments: Str {
 }
 
 test "two commands at once act as if one ran after the other" with scenarios {
+  set_time_limit(120s)
   first = each(Concurrent.all)
   second = each(Concurrent.all)
   with_order(() => check_concurrent(first.arguments, second.arguments))

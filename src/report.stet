@@ -1,6 +1,7 @@
 // What the commands print.
 import ./coverage { CellState }
 import ./order { Order, SkipReason, Skipped }
+import ./strips { Width }
 
 pub fn summary(of: Order) -> Text {
   day = if of.today is some(today) { "{today}" } else { "No scenes yet" }
@@ -30,6 +31,18 @@ pub fn map(of: Order) -> Text {
   }
 
   drawing
+}
+
+// Lists the strips to request next as CSV.
+pub fn requests(of: Order, width: Width, bridge: u32) -> Text {
+  states = of.coverage.states()
+  var csv = "column,row,width,height,outstanding\n"
+  for strip in strips.plan(states, width, bridge) {
+    size = "{strip.right - strip.left},{strip.bottom - strip.top}"
+    csv.add("{strip.left},{strip.top},{size},{strip.gap_count(states)}\n")
+  }
+
+  csv
 }
 
 // Lists a completed order's scenes as CSV, oldest first. An open order has no list.

@@ -1,0 +1,135 @@
+// Groups the outstanding cells into north-south strips to request next.
+import ./coverage { CellState }
+
+// The columns left..right of the rows top..bottom. The ends aren't included.
+pub data Strip { left: Int, right: Int, top: Int, bottom: Int }
+
+pub type Width = u32 where it >= 1, "must be at least 1"
+
+pub fn is_gap(states: [List<CellState>], column: Int, row: Int) -> Bool {
+  0 <= row < states.size and 0 <= column < states[row].size and states[row][column] == :outstanding
+}
+
+spec fn Strip.has(self, column: Int, row: Int) -> Bool {
+  @left <= column < @right and @top <= row < @bottom
+}
+
+spec fn is_requested(strips: [Strip], column: Int, row: Int) -> Bool {
+  any strip in strips { strip.has(column, row) }
+}
+
+spec fn are_apart(strips: [Strip]) -> Bool {
+  every j, b in strips {
+    every i in 0..j { strips[i].right <= b.left or strips[i].bottom <= b.top }
+  }
+}
+
+// Lays tracks of `width` columns from west to east, each starting at the first gap that's left,
+// which takes the fewest tracks. A strip runs on through at most `bridge` rows that have no gap.
+pub fn plan(states: [List<CellState>], width: Width, bridge: u32) -> List<Strip> {
+  claim every row, line in states {
+    every column in 0..line.size {
+      if is_gap(states, column, row) { is_requested(result, column, row) }
+    }
+  }
+
+  claim are_apart(result)
+  claim every strip in result { 1 <= strip.right - strip.left <= width }
+
+  column_count = states.map(line => line.size).max() else return []
+  var strips = List<Strip>(), left = 0
+  while left < column_count {
+    invariant left >= 0 and are_apart(strips)
+    invariant every strip in strips {
+      1 <= strip.right - strip.left <= width and strip.right <= left
+    }
+
+    invariant every row in 0..states.size {
+      every column in 0..left {
+        if is_gap(states, column, row) { is_requested(strips, column, row) }
+      }
+    }
+
+    if any row in 0..states.size { is_gap(states, left, row) } {
+      right = min(left + width, column_count)
+      strips.append(track(states, left, right, bridge))
+      left = right
+    } else {
+      left += 1
+    }
+  }
+
+  strips
+}
+
+// Returns the strips for the columns left..right, from north to south.
+fn track(states: [List<CellState>], left: Int, right: Int, bridge: u32) -> List<Strip> {
+  claim every row in 0..states.size {
+    every column in left..right {
+      if is_gap(states, column, row) { is_requested(result, column, row) }
+    }
+  }
+
+  claim are_apart(result)
+  claim every strip in result { left <= strip.left < strip.right <= right }
+
+  var strips = List<Strip>()
+  for row in 0..states.size {
+    invariant are_apart(strips)
+    invariant every strip in strips {
+      left <= strip.left < strip.right <= right and 0 <= strip.top < strip.bottom <= row
+    }
+
+    invariant every j, b in strips {
+      every i in 0..j { strips[i].bottom <= b.top }
+    }
+
+    invariant every done in 0..row {
+      every column in left..right {
+        if is_gap(states, column, done) { is_requested(strips, column, done) }
+      }
+    }
+
+    var strip = row_strip(states, left, right, row) else continue
+    if strips.last() is some(above) and row - above.bottom <= bridge {
+      strip = Strip {
+        left: min(above.left, strip.left),
+        right: max(above.right, strip.right),
+        top: above.top,
+        bottom: strip.bottom,
+      }
+
+      _ = strips.pop()
+    }
+
+    strips.push(strip)
+  }
+
+  strips
+}
+
+// Returns the narrowest strip that has all of one row's gaps in the columns left..right.
+fn row_strip(states: [List<CellState>], left: Int, right: Int, row: Int) -> Strip? {
+  claim every column in left..right {
+    if is_gap(states, column, row) { result is some(strip) and strip.has(column, row) }
+  }
+
+  claim if result is some(strip) {
+    left <= strip.left < strip.right <= right and strip.top == row and strip.bottom == row + 1
+  }
+
+  var first = left, end = right
+  while first < end and not is_gap(states, first, row) { first += 1 }
+  while first < end and not is_gap(states, end - 1, row) { end -= 1 }
+  if first >= end { return none }
+  Strip { left: first, right: end, top: row, bottom: row + 1 }
+}
+
+pub fn Strip.gap_count(self, states: [List<CellState>]) -> Int {
+  var count = 0
+  for row in @top..@bottom {
+    for column in @left..@right { count += Int(is_gap(states, column, row)) }
+  }
+
+  count
+}
