@@ -1,0 +1,91 @@
+#!/usr/bin/env python3
+"""Runs a season of passes over a million cells through the built program, $PROGRAM.
+
+Its answers are compared with a model that keeps each row of cells as the bits of a number.
+"""
+import datetime
+import os
+import random
+import subprocess
+
+SIDE, SWATH, PATCH = 1000, 250, 25
+FULL_ROW = (1 << SIDE) - 1
+rng = random.Random(1)
+
+
+def run(*arguments):
+    command = [os.environ["PROGRAM"], *arguments]
+    return subprocess.run(command, check=True, stdout=subprocess.PIPE, text=True).stdout
+
+
+def records(csv):
+    return [line.split(",") for line in csv.splitlines()[1:]]
+
+
+def write_pass(file, name, date, left, cloudiness):
+    """Writes a scene with patches of cloud, and returns the clear cells of each row."""
+    file.write(f"scene {name} {date} {left} 0\n")
+    rows = []
+    for _ in range(SIDE // PATCH):
+        patches = ["x" if rng.random() < cloudiness else "o" for _ in range(SWATH // PATCH)]
+        line = "".join(patch * PATCH for patch in patches)
+        file.write(f"{line}\n" * PATCH)
+        bits = int(line[::-1].replace("o", "1").replace("x", "0"), 2)
+        rows += [(bits << (left + SWATH) >> SWATH) & FULL_ROW] * PATCH
+    return rows
+
+
+def gaps(names):
+    rows = [FULL_ROW] * SIDE
+    for name in names:
+        rows = [row & ~clear for row, clear in zip(rows, scenes[name][1])]
+    return rows
+
+
+def check_strips(missing):
+    for column, row, width, height, _ in (map(int, r) for r in records(run("strips", "order"))):
+        assert width <= 10
+        for y in range(row, row + height):
+            missing[y] &= ~(((1 << width) - 1) << column)
+    assert not any(missing)
+
+
+with open("region", "w") as file:
+    file.write(("#" * SIDE + "\n") * SIDE)
+run("new", "order", "region")
+
+# The first six weeks are too cloudy to finish in, so scenes age out. Each feed is a week's backlog.
+scenes = {}
+for week in range(12):
+    with open("passes", "w") as file:
+        for day in range(week * 7, week * 7 + 7):
+            date = datetime.date(2020, 3, 1) + datetime.timedelta(day)
+            for track in range(5):
+                name, left = f"d{day}-{track}", track * SWATH - day * 37 % SWATH
+                scenes[name] = (day, write_pass(file, name, date, left, 0.9 if week < 6 else 0.5))
+            recent = [name for name in scenes if scenes[name][0] >= day - 30]
+            missing = gaps(recent)
+            if not any(missing):
+                break
+
+    printed = run("add", "order", "passes")
+    if not any(missing):
+        break
+    outstanding = sum(bin(row).count("1") for row in missing)
+    assert f"{date}: {SIDE * SIDE - outstanding} of" in printed, printed
+    check_strips(missing)
+
+assert week >= 6 and f"{date}: complete" in printed, printed
+delivered = [name for _, name in records(run("deliver", "order"))]
+assert set(delivered) <= set(recent) and not any(gaps(delivered))
+assert all(any(gaps(set(delivered) - {name})) for name in delivered)
+
+# Very many scenes, half of which are redundant, mustn't take time that grows as their square.
+with open("region", "w") as file:
+    file.write(("#" * 300 + "\n") * 300)
+with open("passes", "w") as file:
+    for n in range(180_000):
+        file.write(f"scene s{n} 2020-03-{1 + n // 6000:02} {n // 2 % 300} {n // 600}\no\n")
+run("new", "tiles", "region")
+run("add", "tiles", "passes")
+assert len(records(run("deliver", "tiles"))) == 90_000
