@@ -7,7 +7,7 @@ pub fn summary(of: Order) -> Text {
   day = if of.today is some(today) { "{today}" } else { "No scenes yet" }
   counts = of.coverage.counts()
   if of.is_complete() {
-    scene_count = of.coverage.scenes.size.with_noun("scene", "scenes")
+    scene_count = counted(of.coverage.scenes.size, "scene")
     return "{day}: complete, {cells(counts.covered)} covered by {scene_count}\n"
   }
 
@@ -15,7 +15,12 @@ pub fn summary(of: Order) -> Text {
   "{day}: {counts.covered} of {ordered} covered, {counts.outstanding} outstanding\n"
 }
 
-fn cells(count: Int) -> Text { count.with_noun("cell", "cells") }
+fn cells(count: Int) -> Text { counted(count, "cell") }
+
+// Unlike `with_noun`, this puts no commas in the number, so that it matches the others in its line.
+fn counted(count: Int, noun: Str) -> Text {
+  if count == 1 { "1 {noun}" } else { "{count} {noun}s" }
+}
 
 table mark(state: CellState) -> u8 {
   :unordered   => '.'

@@ -72,7 +72,7 @@ for week in range(12):
     if not any(missing):
         break
     outstanding = sum(bin(row).count("1") for row in missing)
-    assert f"{date}: {SIDE * SIDE - outstanding} of" in printed, printed
+    assert f"{date}: {SIDE**2 - outstanding} of {SIDE**2} cells covered, {outstanding} " in printed, printed
     check_strips(missing)
 
 assert week >= 6 and f"{date}: complete" in printed, printed
