@@ -124,6 +124,7 @@ pub data Counts { covered: Int, outstanding: Int }
 pub fn Coverage.counts(self) -> Counts {
   claim result.covered + result.outstanding
     == @region.rows.sum(line => line.bytes.count(byte => byte == '#'))
+  claim result.outstanding == @states().sum(line => line.count(state => state == :outstanding))
 
   states = @states()
   Counts {
