@@ -17,3 +17,21 @@
 6. Every outstanding cell is in exactly one strip, and no strip is wider than was asked for.
 7. A command changes the saved order completely or not at all, even if it's killed or another runs
    beside it.
+
+## Other rules that a user would notice
+- An order's day comes from `add` and `advance`, and not from the calendar. It never goes back, so an
+  earlier date for `advance` or `strips --on` changes nothing.
+- `add` and `advance` refuse a date after tomorrow in UTC, since a mistyped year would drop every
+  scene for good. `strips --on` takes any date.
+- Scenes that arrive together are taken a day at a time. The order completes on the first day that it
+  can, and its delivery is chosen from all that's fresh on that day. Later scenes are skipped.
+- A scene that's too old, or that repeats one the order holds, is skipped with a line that says so.
+- One malformed scene refuses the whole `add`. So does, in an open order, a different scene with the
+  name of one that's held or in the same feed. A name is free again once its scene is dropped or
+  withdrawn.
+- A scene's name starts with an ASCII letter or digit, and has only those and `_ - . :`.
+- A region needs an ordered cell. The rows of a region, or of one mask, are all the same length.
+- "Newly covered" and "reopened" compare before and after the command, so a cell that ages out and
+  is covered again in the same feed is in neither.
+- Strips are listed from west to east by track, and from north to south within a track. They may
+  include covered or unordered cells between their gaps.
