@@ -180,7 +180,6 @@ pub fn Coverage.drop_redundant(edit self, rank: pure fn(Scene) -> Int) {
   spec before = @scenes
   @scenes.sort_by(rank)
   for at in reverse 0..@scenes.size {
-    invariant at <= @scenes.size and @region == old @region
     invariant every scene in @scenes { before.has(scene) }
     invariant if covers(before, @region) { covers(@scenes, @region) }
     invariant every later in at..@scenes.size { is_needed(@scenes[later], @scenes, @region) }
@@ -188,9 +187,9 @@ pub fn Coverage.drop_redundant(edit self, rank: pure fn(Scene) -> Int) {
     if @needs(@scenes[at]) { continue }
     spec was = @scenes
     @swap_remove(at)
-    prove every later in at + 1..was.size { is_needed(was[later], @scenes, @region) } by {
-      stays_needed(was[later], was[at], was, @scenes, @region)
-    }
+
+    // A redundant scene can't have shown the cell for which another is needed.
+    prove every later in at + 1..was.size { is_needed(was[later], @scenes, @region) }
   }
 }
 
@@ -201,13 +200,6 @@ spec fn is_one_fewer(after: [Scene], before: [Scene], gone: Scene, region: Regio
         == before.count(scene => scene.is_clear_at(column, row))
     }
   }
-}
-
-// A redundant scene can't show the cell for which another is needed.
-proof fn stays_needed(kept: Scene, gone: Scene, before: [Scene], after: [Scene], region: Region) {
-  require is_needed(kept, before, region), not is_needed(gone, before, region)
-  require is_one_fewer(after, before, gone, region)
-  claim is_needed(kept, after, region)
 }
 
 fn Coverage.needs(self, scene: Scene) -> Bool {

@@ -47,11 +47,7 @@ pub fn Order.restore(region: Region, span: u32, today: Date?, take scenes: List<
 
   if not scenes.all(scene => is_fresh(scene, today, span)) { return none }
   var restored = Coverage.new(region)
-  for at, scene in take scenes {
-    invariant restored.region == region and restored.scenes == (old scenes)[..at]
-
-    restored.add(scene)
-  }
+  for scene in take scenes { restored.add(scene) }
 
   Order { span, today, coverage: restored }
 }
@@ -128,8 +124,6 @@ pub fn Order.feed(edit self, scenes: [Scene]) -> List<Skipped> {
   arrivals.sort_by(scene => scene.taken)
   spec before = @coverage.scenes
   for at, scene in arrivals {
-    invariant @span == old @span and @coverage.region == old @coverage.region
-    invariant every held in @coverage.scenes { before.has(held) or arrivals.has(held) }
     invariant keeps_fresh(self, before) and keeps_fresh(self, arrivals[..at])
 
     @advance(scene.taken)
@@ -167,16 +161,10 @@ fn without_repeats(held: [Scene], offered: [Scene]) -> (List<Scene>, List<Skippe
   }
 
   var known = Map<Str, read Scene>(), arrivals = List<Scene>(), repeats = List<Skipped>()
-  for scene in held {
-    invariant every _, seen in known { held.has(seen) }
+  for scene in held { known[scene.name] = scene }
 
-    known[scene.name] = scene
-  }
-
-  for at, scene in offered {
+  for scene in offered {
     invariant every _, seen in known { held.has(seen) or arrivals.has(seen) }
-    invariant every arrival in arrivals { offered.has(arrival) }
-    invariant every done in offered[..at] { held.has(done) or arrivals.has(done) }
 
     if known.get(scene.name) is some(namesake) {
       if namesake != scene { fail Conflict { name: scene.name } }

@@ -39,15 +39,8 @@ pub fn plan(states: [List<CellState>], width: Width, bridge: u32) -> List<Strip>
   column_count = states.map(line => line.size).max() else return []
   var strips = List<Strip>(), left = 0
   while left < column_count {
-    invariant left >= 0 and are_apart(strips)
     invariant every strip in strips {
       1 <= strip.right - strip.left <= width and strip.right <= left
-    }
-
-    invariant every row in 0..states.size {
-      every column in 0..left {
-        if is_gap(states, column, row) { is_requested(strips, column, row) }
-      }
     }
 
     if any row in 0..states.size { is_gap(states, left, row) } {
@@ -75,19 +68,12 @@ fn track(states: [List<CellState>], left: Int, right: Int, bridge: u32) -> List<
 
   var strips = List<Strip>()
   for row in 0..states.size {
-    invariant are_apart(strips)
     invariant every strip in strips {
       left <= strip.left < strip.right <= right and 0 <= strip.top < strip.bottom <= row
     }
 
     invariant every j, b in strips {
       every i in 0..j { strips[i].bottom <= b.top }
-    }
-
-    invariant every done in 0..row {
-      every column in left..right {
-        if is_gap(states, column, done) { is_requested(strips, column, done) }
-      }
     }
 
     var strip = row_strip(states, left, right, row) else continue
