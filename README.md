@@ -68,7 +68,8 @@ By July 2 the first scene is too old. One more pass then finishes the order.
 for a wrong command line or a file that can't be read or written, and 3 if the output was lost.
 
 An open order keeps the masks of all its fresh scenes, in its file and in memory. With 25 million
-cells and 775 MB of masks, a command took 2 to 4 seconds and up to 2.6 GB.
+cells and 775 MB of masks, `status` took 2 seconds and 1.8 GB. Adding a backlog of 1.5 GB took 10
+seconds and 4.4 GB.
 
 ## What's proved, and what's tested
 
