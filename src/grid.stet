@@ -9,6 +9,12 @@ pub fn Region.has(self, column: Int, row: Int) -> Bool {
   0 <= row < @rows.size and 0 <= column < @rows[row].size and @rows[row][column] == '#'
 }
 
+pub fn Region.has_ordered_cell(self) -> Bool {
+  any row, line in @rows {
+    any column in 0..line.size { @has(column, row) }
+  }
+}
+
 // Names are printed in CSV and in messages, so they hold nothing that would need quoting there.
 pub type SceneName = Text where is_scene_name(it)
 

@@ -130,6 +130,9 @@ test "an order is never overwritten, or made up" with scenarios {
 
     write_file("o", "[]")
     expect_failure("add o west", 1, "o isn't a readable order: must be an object")
+
+    write_file("o", `{"span":30,"today":null,"region":{"rows":[".."]},"scenes":[]}`)
+    expect_failure("status o", 1, "o isn't a readable order: its region has no ordered cell")
   })
 }
 

@@ -12,6 +12,7 @@ pub type Order {
   pub readonly today: Date?,
   pub readonly coverage: Coverage,
 }
+  claim @coverage.region.has_ordered_cell()
   claim every scene in @coverage.scenes { is_fresh(scene, @today, @span) }
   claim every method {
     if (old self).is_complete() { identical(self, old self) }
@@ -25,6 +26,7 @@ fn is_fresh(scene: Scene, today: Date?, span: u32) -> Bool {
 pub proof fn complete_order_is_clear_and_fits_its_span(order: Order) {
   require order.is_complete()
 
+  claim not order.coverage.scenes.is_empty()
   claim covers(order.coverage.scenes, order.coverage.region)
   claim every a in order.coverage.scenes {
     every b in order.coverage.scenes { a.taken.day_number() - b.taken.day_number() <= order.span }
@@ -32,20 +34,31 @@ pub proof fn complete_order_is_clear_and_fits_its_span(order: Order) {
 }
 
 pub fn Order.new(region: Region, span: u32) -> Order {
+  proved require region.has_ordered_cell()
+  claim result.coverage.region == region and result.span == span
+  claim result.today is none and result.coverage.scenes.is_empty() and not result.is_complete()
+
   Order { span, today: none, coverage: Coverage.new(region) }
 }
 
-// Rebuilds a saved order. Returns none if it couldn't have held one of these scenes.
-pub fn Order.restore(region: Region, span: u32, today: Date?, take scenes: List<Scene>) -> Order? {
-  claim (result is not none) == every scene in old scenes { is_fresh(scene, today, span) }
-  claim if result is some(order) {
-    order.span == span
-      and order.today == today
-      and order.coverage.region == region
-      and order.coverage.scenes == old scenes
+pub table RestoreError | message: Str {
+  empty_region         | "its region has no ordered cell"
+  outside_span         | "it holds a scene from outside its time span"
+}
+
+// Rebuilds a saved order. Fails if no order could have been in this state.
+pub fn Order.restore(region: Region, span: u32, today: Date?, take scenes: List<Scene>) -> Order {
+  claim succeeds
+    == (region.has_ordered_cell() and every scene in old scenes { is_fresh(scene, today, span) })
+  claim if succeeds {
+    result.span == span
+      and result.today == today
+      and result.coverage.region == region
+      and result.coverage.scenes == old scenes
   }
 
-  if not scenes.all(scene => is_fresh(scene, today, span)) { return none }
+  if not region.has_ordered_cell() { fail RestoreError.empty_region }
+  if not scenes.all(scene => is_fresh(scene, today, span)) { fail RestoreError.outside_span }
   var restored = Coverage.new(region)
   for scene in take scenes { restored.add(scene) }
 

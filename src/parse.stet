@@ -22,9 +22,11 @@ const region_cells = ascii_set("#.")
 const mask_cells = ascii_set("ox.")
 
 pub fn region(text: Str) -> Region {
-  rows = drawing(content_lines(text), region_cells, :bad_region_cell)
-  if not rows.any(row => row.has('#')) { fail Mistake { line_number: 1, problem: :empty_region } }
-  Region { rows }
+  claim if succeeds { result.has_ordered_cell() }
+
+  drawn = Region { rows: drawing(content_lines(text), region_cells, :bad_region_cell) }
+  if not drawn.has_ordered_cell() { fail Mistake { line_number: 1, problem: :empty_region } }
+  drawn
 }
 
 pub fn scenes(text: Str) -> List<Scene> {

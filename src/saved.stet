@@ -24,8 +24,7 @@ pub fn decode(contents: [u8]) -> Order {
     fail Unreadable { reason: "{e}" }
   }
 
-  Order.restore(region, span, today, scenes)
-    else fail Unreadable { reason: "it holds a scene from outside its time span" }
+  Order.restore(region, span, today, scenes) catch e { fail Unreadable { reason: e.message } }
 }
 
 // An order that's saved and loaded is the same order.

@@ -19,6 +19,13 @@ test "a file that's cut short, or whose scene is too old or too new, is refused"
   expect decode(contents) fails Unreadable { .. }
 }
 
+test "a file whose region has no ordered cell is refused" {
+  rows = each(`[]`, `[""]`, `["..",".."]`)
+  expect decode(first_release.replace(`["##"]`, rows)) fails Unreadable {
+    reason: "its region has no ordered cell",
+  }
+}
+
 test "an order reads back as it was saved" (shape: Shape, span: u32, pictures: List<Picture>) {
   var saving = Order.new(region(shape.drawing), span)
   _ = saving.feed(scenes_of(pictures))
