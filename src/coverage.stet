@@ -1,5 +1,5 @@
 // Which cells of a region some scenes show clear. It knows nothing about dates.
-import ./grid { Region, Scene }
+import ./grid { Region, Scene, have_different_names }
 
 pub type CellState = unordered | outstanding | covered
 
@@ -175,12 +175,14 @@ pub fn Coverage.drop_redundant(edit self, rank: pure fn(Scene) -> Int) {
   claim @region == old @region
   claim every scene in @scenes { (old @scenes).has(scene) }
   claim if covers(old @scenes, @region) { covers(@scenes, @region) }
+  claim if have_different_names(old @scenes) { have_different_names(@scenes) }
   claim are_all_needed(@scenes, @region)
 
   spec before = @scenes
   @scenes.sort_by(rank)
   for at in reverse 0..@scenes.size {
     invariant every scene in @scenes { before.has(scene) }
+    invariant if have_different_names(before) { have_different_names(@scenes) }
     invariant if covers(before, @region) { covers(@scenes, @region) }
     invariant every later in at..@scenes.size { is_needed(@scenes[later], @scenes, @region) }
 

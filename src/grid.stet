@@ -37,3 +37,7 @@ pub fn Scene.is_clear_at(self, column: Int, row: Int) -> Bool {
     and left <= column < left + @mask[row - top].size
     and @mask[row - top][column - left] == 'o'
 }
+
+pub spec fn have_different_names(scenes: [Scene]) -> Bool {
+  scenes.all_distinct(scene => scene.name)
+}

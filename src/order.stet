@@ -2,7 +2,7 @@
 import time { Date, days_between }
 import ./coverage { Coverage, are_all_needed, covers }
 import ./delivery
-import ./grid { Region, Scene }
+import ./grid { Region, Scene, have_different_names }
 
 // `span` is the most days that may lie between two of its pictures. `today` is the latest day that
 // the order has been told about, and stops at the day on which it completes. From then on,
@@ -13,6 +13,7 @@ pub type Order {
   pub readonly coverage: Coverage,
 }
   claim @coverage.region.has_ordered_cell()
+  claim have_different_names(@coverage.scenes)
   claim every scene in @coverage.scenes { is_fresh(scene, @today, @span) }
   claim every method {
     if (old self).is_complete() { identical(self, old self) }
@@ -43,13 +44,16 @@ pub fn Order.new(region: Region, span: u32) -> Order {
 
 pub table RestoreError | message: Str {
   empty_region         | "its region has no ordered cell"
+  repeated_name        | "it holds two scenes with the same name"
   outside_span         | "it holds a scene from outside its time span"
 }
 
 // Rebuilds a saved order. Fails if no order could have been in this state.
 pub fn Order.restore(region: Region, span: u32, today: Date?, take scenes: List<Scene>) -> Order {
   claim succeeds
-    == (region.has_ordered_cell() and every scene in old scenes { is_fresh(scene, today, span) })
+    == (region.has_ordered_cell()
+      and have_different_names(old scenes)
+      and every scene in old scenes { is_fresh(scene, today, span) })
   claim if succeeds {
     result.span == span
       and result.today == today
@@ -58,11 +62,28 @@ pub fn Order.restore(region: Region, span: u32, today: Date?, take scenes: List<
   }
 
   if not region.has_ordered_cell() { fail RestoreError.empty_region }
+  if has_repeated_name(scenes) { fail RestoreError.repeated_name }
   if not scenes.all(scene => is_fresh(scene, today, span)) { fail RestoreError.outside_span }
   var restored = Coverage.new(region)
   for scene in take scenes { restored.add(scene) }
 
   Order { span, today, coverage: restored }
+}
+
+fn has_repeated_name(scenes: [Scene]) -> Bool {
+  claim result == not have_different_names(scenes)
+
+  var names = Set<Str>()
+  for at, scene in scenes {
+    invariant have_different_names(scenes[..at])
+    invariant every earlier in scenes[..at] { names.has(earlier.name) }
+    invariant every name in names { scenes[..at].any(earlier => earlier.name == name) }
+
+    if names.has(scene.name) { return true }
+    names.add(scene.name)
+  }
+
+  false
 }
 
 pub fn Order.is_complete(self) -> Bool { @coverage.is_full() }
@@ -100,6 +121,7 @@ pub fn Order.withdraw(edit self, name: Str) {
   claim if fails { identical(self, old self) }
   claim if succeeds {
     @coverage.scenes == (old @coverage.scenes).filter(scene => scene.name != name)
+      and @coverage.scenes.size == (old @coverage.scenes).size - 1
   }
 
   claim @span == old @span and @today == old @today and @coverage.region == old @coverage.region
@@ -118,6 +140,7 @@ pub data Skipped { name: Text, reason: SkipReason }
 // Takes in scenes a day at a time, so that the order completes on the first day that it can, even
 // if several days arrive together. Returns the scenes that it had no use for.
 pub fn Order.feed(edit self, scenes: [Scene]) -> List<Skipped> {
+  claim fails == (not (old self).is_complete() and has_conflict(old @coverage.scenes, scenes))
   claim if fails { identical(self, old self) }
   claim @span == old @span and @coverage.region == old @coverage.region
   claim every held in @coverage.scenes { (old @coverage.scenes).has(held) or scenes.has(held) }
@@ -138,6 +161,11 @@ pub fn Order.feed(edit self, scenes: [Scene]) -> List<Skipped> {
   spec before = @coverage.scenes
   for at, scene in arrivals {
     invariant keeps_fresh(self, before) and keeps_fresh(self, arrivals[..at])
+    invariant every held in @coverage.scenes { before.has(held) or arrivals[..at].has(held) }
+
+    prove every other in before { other.name != scene.name }
+    prove every other in arrivals[..at] { other.name != scene.name }
+    prove every held in @coverage.scenes { held.name != scene.name }
 
     @advance(scene.taken)
     if not @has_reached(scene.taken) {  // It completed on an earlier day.
@@ -146,6 +174,7 @@ pub fn Order.feed(edit self, scenes: [Scene]) -> List<Skipped> {
     }
 
     if is_fresh(scene, @today, @span) {
+      prove every held in @coverage.scenes { held.name != scene.name }
       @coverage.add(scene)
     } else {
       skipped.push(Skipped { name: scene.name, reason: :too_old })
@@ -163,8 +192,25 @@ spec fn keeps_fresh(order: Order, scenes: [Scene]) -> Bool {
   }
 }
 
+// An offered scene has the name of a different one, which is held or offered too.
+spec fn has_conflict(held: [Scene], offered: [Scene]) -> Bool {
+  any scene in offered {
+    (any other in held { other.name == scene.name and other != scene })
+      or any other in offered { other.name == scene.name and other != scene }
+  }
+}
+
 // Splits the offered scenes into the new ones and those that repeat a held or an earlier one.
 fn without_repeats(held: [Scene], offered: [Scene]) -> (List<Scene>, List<Skipped>) {
+  proved require have_different_names(held)
+  claim fails == has_conflict(held, offered)
+  claim if succeeds { have_different_names(result.0) }
+  claim if succeeds {
+    every scene in result.0 {
+      every other in held { other.name != scene.name }
+    }
+  }
+
   claim if succeeds {
     every scene in result.0 { offered.has(scene) }
   }
@@ -174,10 +220,27 @@ fn without_repeats(held: [Scene], offered: [Scene]) -> (List<Scene>, List<Skippe
   }
 
   var known = Map<Str, read Scene>(), arrivals = List<Scene>(), repeats = List<Skipped>()
-  for scene in held { known[scene.name] = scene }
+  for at, scene in held {
+    invariant every name, seen in known { seen.name == name and held.has(seen) }
+    invariant every earlier in held[..at] {
+      known.get(earlier.name) is some(seen) and seen == earlier
+    }
 
-  for scene in offered {
-    invariant every _, seen in known { held.has(seen) or arrivals.has(seen) }
+    known[scene.name] = scene
+  }
+
+  for at, scene in offered {
+    invariant every name, seen in known {
+      seen.name == name and (held.has(seen) or arrivals.has(seen))
+    }
+
+    invariant every other in held { known.get(other.name) is some(seen) and seen == other }
+    invariant every other in offered[..at] { known.get(other.name) is some(seen) and seen == other }
+    invariant every other in arrivals { offered[..at].has(other) }
+    invariant have_different_names(arrivals)
+    invariant every arrival in arrivals {
+      every other in held { other.name != arrival.name }
+    }
 
     if known.get(scene.name) is some(namesake) {
       if namesake != scene { fail Conflict { name: scene.name } }

@@ -70,6 +70,13 @@ test "a different scene with the same name refuses the whole feed" {
   expect order.names() == "a" and order.today == june(1)
 }
 
+test "a name is free again once its scene is dropped or withdrawn" {
+  var order = fed("##", [scene("a", 1, "ox")])
+  if each(true, false) { order.advance(june(32)) } else { order.withdraw("a") }
+  expect order.feed([scene("a", 32, "xo")]).is_empty()
+  expect order.coverage.scenes == [scene("a", 32, "xo")]
+}
+
 type Day = Int where 1 <= it <= 12
 type ShortSpan = u32 where it <= 5
 type Event = pass(List<(Day, Picture)>) | wait(Day) | withdraw(Day)

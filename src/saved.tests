@@ -26,6 +26,18 @@ test "a file whose region has no ordered cell is refused" {
   }
 }
 
+// The file of an order for the region `##` that holds these scenes, on the day June 3.
+fn file_with(scenes: [Scene]) -> Text {
+  json.encode(SavedOrder { span: 30, today: june(3), region: region("##"), scenes })
+}
+
+test "a file that holds two scenes with one name is refused" {
+  namesake = each(scene("a", 1, "ox"), scene("a", 2, "xo"))
+  expect decode(file_with([scene("a", 1, "ox"), scene("b", 1, "xx"), namesake])) fails Unreadable {
+    reason: "it holds two scenes with the same name",
+  }
+}
+
 test "an order reads back as it was saved" (shape: Shape, span: u32, pictures: List<Picture>) {
   var saving = Order.new(region(shape.drawing), span)
   _ = saving.feed(scenes_of(pictures))
