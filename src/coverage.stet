@@ -170,6 +170,12 @@ spec fn is_needed(scene: Scene, scenes: [Scene], region: Region) -> Bool {
   }
 }
 
+pub fn Coverage.needs_all(self) -> Bool {
+  claim result == are_all_needed(@scenes, @region)
+
+  @scenes.all(scene => @needs(scene))
+}
+
 // Drops every scene that the others make redundant, trying those with the highest rank first.
 pub fn Coverage.drop_redundant(edit self, rank: pure fn(Scene) -> Int) {
   claim @region == old @region

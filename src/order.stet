@@ -15,12 +15,19 @@ pub type Order {
   claim @coverage.region.has_ordered_cell()
   claim have_different_names(@coverage.scenes)
   claim every scene in @coverage.scenes { is_fresh(scene, @today, @span) }
+  claim if covers(@coverage.scenes, @coverage.region) {
+    are_all_needed(@coverage.scenes, @coverage.region)
+  }
   claim every method {
     if (old self).is_complete() { identical(self, old self) }
   }
 
 fn is_fresh(scene: Scene, today: Date?, span: u32) -> Bool {
   today is some(day) and 0 <= days_between(scene.taken, day) <= span
+}
+
+fn has_reached(today: Date?, day: Date) -> Bool {
+  today is some(now) and days_between(day, now) >= 0
 }
 
 // What the customer is promised, whatever the rule for dropping scenes is.
@@ -46,6 +53,7 @@ pub table RestoreError | message: Str {
   empty_region         | "its region has no ordered cell"
   repeated_name        | "it holds two scenes with the same name"
   outside_span         | "it holds a scene from outside its time span"
+  redundant_scene      | "it's complete, but holds a scene that it doesn't need"
 }
 
 // Rebuilds a saved order. Fails if no order could have been in this state.
@@ -53,7 +61,8 @@ pub fn Order.restore(region: Region, span: u32, today: Date?, take scenes: List<
   claim succeeds
     == (region.has_ordered_cell()
       and have_different_names(old scenes)
-      and every scene in old scenes { is_fresh(scene, today, span) })
+      and every scene in old scenes { is_fresh(scene, today, span) }
+      and if covers(old scenes, region) { are_all_needed(old scenes, region) })
   claim if succeeds {
     result.span == span
       and result.today == today
@@ -67,6 +76,7 @@ pub fn Order.restore(region: Region, span: u32, today: Date?, take scenes: List<
   var restored = Coverage.new(region)
   for scene in take scenes { restored.add(scene) }
 
+  if restored.is_full() and not restored.needs_all() { fail RestoreError.redundant_scene }
   Order { span, today, coverage: restored }
 }
 
@@ -88,14 +98,10 @@ fn has_repeated_name(scenes: [Scene]) -> Bool {
 
 pub fn Order.is_complete(self) -> Bool { @coverage.is_full() }
 
-fn Order.has_reached(self, day: Date) -> Bool {
-  @today is some(today) and days_between(day, today) >= 0
-}
-
 // Moves an open order on to a later day, and drops the scenes that are too old by then.
 pub fn Order.advance(edit self, day: Date) {
   claim @span == old @span and @coverage.region == old @coverage.region
-  claim if (old self).has_reached(day) or (old self).is_complete() {
+  claim if has_reached(old @today, day) or (old self).is_complete() {
     identical(self, old self)
   } else {
     @today == day
@@ -103,10 +109,13 @@ pub fn Order.advance(edit self, day: Date) {
         == (old @coverage.scenes).filter(scene => days_between(scene.taken, day) <= @span)
   }
 
-  if @has_reached(day) or @is_complete() { return }
-  span = @span
-  @coverage.retain(scene => days_between(scene.taken, day) <= span)
+  if has_reached(@today, day) or @is_complete() { return }
+  drop_too_old(edit @coverage, day, @span)
   @today = day
+}
+
+fn drop_too_old(edit held: Coverage, day: Date, span: u32) {
+  held.retain(scene => days_between(scene.taken, day) <= span)
 }
 
 pub table WithdrawError | message: Str {
@@ -147,12 +156,7 @@ pub fn Order.feed(edit self, scenes: [Scene]) -> List<Skipped> {
 
   // An open order has lost no scene that's still fresh.
   claim if succeeds and not @is_complete() {
-    keeps_fresh(self, old @coverage.scenes) and keeps_fresh(self, scenes)
-  }
-
-  // An order that this call completes is left with just the scenes to deliver.
-  claim if @is_complete() and not (old self).is_complete() {
-    are_all_needed(@coverage.scenes, @coverage.region)
+    keeps_fresh(@coverage.scenes, old @coverage.scenes + scenes, @today, @span)
   }
 
   if @is_complete() { return skip_all(scenes, :not_needed) }
@@ -160,17 +164,25 @@ pub fn Order.feed(edit self, scenes: [Scene]) -> List<Skipped> {
   arrivals.sort_by(scene => scene.taken)
   spec before = @coverage.scenes
   for at, scene in arrivals {
-    invariant keeps_fresh(self, before) and keeps_fresh(self, arrivals[..at])
+    invariant @coverage.region == old @coverage.region
+    invariant have_different_names(@coverage.scenes)
+    invariant every held in @coverage.scenes { is_fresh(held, @today, @span) }
+    invariant keeps_fresh(@coverage.scenes, before, @today, @span)
+    invariant keeps_fresh(@coverage.scenes, arrivals[..at], @today, @span)
     invariant every held in @coverage.scenes { before.has(held) or arrivals[..at].has(held) }
 
     prove every other in before { other.name != scene.name }
     prove every other in arrivals[..at] { other.name != scene.name }
     prove every held in @coverage.scenes { held.name != scene.name }
 
-    @advance(scene.taken)
-    if not @has_reached(scene.taken) {  // It completed on an earlier day.
-      skipped.append(skip_all(arrivals[at..], :not_needed))
-      break
+    if not has_reached(@today, scene.taken) {
+      if @coverage.is_full() {  // It completed on an earlier day.
+        skipped.append(skip_all(arrivals[at..], :not_needed))
+        break
+      }
+
+      drop_too_old(edit @coverage, scene.taken, @span)
+      @today = scene.taken
     }
 
     if is_fresh(scene, @today, @span) {
@@ -181,14 +193,14 @@ pub fn Order.feed(edit self, scenes: [Scene]) -> List<Skipped> {
     }
   }
 
-  if @is_complete() { delivery.narrow(edit @coverage) }
+  if @coverage.is_full() { delivery.narrow(edit @coverage) }
   skipped
 }
 
-spec fn keeps_fresh(order: Order, scenes: [Scene]) -> Bool {
+// Each of the scenes has been taken by today, and is held if it's still fresh.
+spec fn keeps_fresh(held: [Scene], scenes: [Scene], today: Date?, span: u32) -> Bool {
   every scene in scenes {
-    order.has_reached(scene.taken)
-      and if is_fresh(scene, order.today, order.span) { order.coverage.scenes.has(scene) }
+    has_reached(today, scene.taken) and if is_fresh(scene, today, span) { held.has(scene) }
   }
 }
 

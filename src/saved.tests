@@ -38,6 +38,14 @@ test "a file that holds two scenes with one name is refused" {
   }
 }
 
+test "a redundant scene is refused in a completed order's file, but not in an open one's" {
+  expect decode(file_with([
+    scene("a", 1, "oo"),
+    scene("b", 1, each("ox", "xx")),
+  ])) fails Unreadable { reason: "it's complete, but holds a scene that it doesn't need" }
+  expect decode(file_with([scene("a", 1, "ox"), scene("b", 1, "ox")])).coverage.scenes.size == 2
+}
+
 test "an order reads back as it was saved" (shape: Shape, span: u32, pictures: List<Picture>) {
   var saving = Order.new(region(shape.drawing), span)
   _ = saving.feed(scenes_of(pictures))
