@@ -1,4 +1,6 @@
 // An order's life: scenes arrive, days pass, and old scenes are dropped until the rest cover it.
+part proofs/order
+
 import time { Date, days_between }
 import ./coverage { Coverage, are_all_needed, covers }
 import ./delivery
@@ -20,6 +22,13 @@ pub type Order {
   }
   claim every method {
     if (old self).is_complete() { identical(self, old self) }
+  }
+
+  // What was ordered never changes, and the day never goes back.
+  claim every method {
+    @span == old @span
+      and @coverage.region == old @coverage.region
+      and if old @today is some(day) { has_reached(@today, day) }
   }
 
 fn is_fresh(scene: Scene, today: Date?, span: u32) -> Bool {
@@ -154,6 +163,12 @@ pub fn Order.feed(edit self, scenes: [Scene]) -> List<Skipped> {
   claim @span == old @span and @coverage.region == old @coverage.region
   claim every held in @coverage.scenes { (old @coverage.scenes).has(held) or scenes.has(held) }
 
+  // The day only moves to one on which a scene was taken.
+  claim @today == old @today or any scene in scenes { @today == scene.taken }
+
+  // It passes no day on which the order could have completed.
+  claim missed_no_day(old self, scenes, @today)
+
   // An open order has lost no scene that's still fresh.
   claim if succeeds and not @is_complete() {
     keeps_fresh(@coverage.scenes, old @coverage.scenes + scenes, @today, @span)
@@ -162,6 +177,7 @@ pub fn Order.feed(edit self, scenes: [Scene]) -> List<Skipped> {
   if @is_complete() { return skip_all(scenes, :not_needed) }
   var (arrivals, skipped) = without_repeats(@coverage.scenes, scenes)
   arrivals.sort_by(scene => scene.taken)
+  spec start = old self
   spec before = @coverage.scenes
   for at, scene in arrivals {
     invariant @coverage.region == old @coverage.region
@@ -169,6 +185,9 @@ pub fn Order.feed(edit self, scenes: [Scene]) -> List<Skipped> {
     invariant every held in @coverage.scenes { is_fresh(held, @today, @span) }
     invariant keeps_fresh(@coverage.scenes, before, @today, @span)
     invariant keeps_fresh(@coverage.scenes, arrivals[..at], @today, @span)
+    invariant @today == start.today or any offered in scenes { @today == offered.taken }
+    invariant if start.today is some(day) { has_reached(@today, day) }
+    invariant missed_no_day(start, scenes, @today)
     invariant every held in @coverage.scenes { before.has(held) or arrivals[..at].has(held) }
 
     prove every other in before { other.name != scene.name }
@@ -181,6 +200,12 @@ pub fn Order.feed(edit self, scenes: [Scene]) -> List<Skipped> {
         break
       }
 
+      prove every later in arrivals[at..] { days_between(scene.taken, later.taken) >= 0 }
+      prove every other in before + scenes {
+        before.has(other) or arrivals[..at].has(other) or arrivals[at..].has(other)
+      }
+
+      proof cannot_complete_before(scene.taken, start, scenes, @coverage.scenes, @today)
       drop_too_old(edit @coverage, scene.taken, @span)
       @today = scene.taken
     }
@@ -195,6 +220,24 @@ pub fn Order.feed(edit self, scenes: [Scene]) -> List<Skipped> {
 
   if @coverage.is_full() { delivery.narrow(edit @coverage) }
   skipped
+}
+
+// On no day from the order's own until just before `today` do the fresh ones among its scenes and
+// the offered scenes cover its region.
+spec fn missed_no_day(start: Order, offered: [Scene], today: Date?) -> Bool {
+  every day: Date {
+    if has_passed(today, day) and not has_passed(start.today, day) {
+      not covers(fresh_on(day, start.coverage.scenes + offered, start.span), start.coverage.region)
+    }
+  }
+}
+
+spec fn has_passed(today: Date?, day: Date) -> Bool {
+  today is some(now) and days_between(day, now) > 0
+}
+
+spec fn fresh_on(day: Date, scenes: [Scene], span: u32) -> [Scene] {
+  scenes.filter(scene => 0 <= days_between(scene.taken, day) <= span)
 }
 
 // Each of the scenes has been taken by today, and is held if it's still fresh.
