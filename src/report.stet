@@ -1,4 +1,5 @@
 // What the commands print.
+import time { Date }
 import ./coverage { CellState }
 import ./order { Order, SkipReason, Skipped }
 import ./strips { Width }
@@ -54,9 +55,28 @@ pub fn requests(of: Order, width: Width, bridge: u32) -> Text {
 pub fn delivery(of: Order) -> Text? {
   claim (result is not none) == of.is_complete()
 
+  // It has one line for each of the order's scenes, and no other.
+  claim if result is some(csv) {
+    any listed: List<(Date, Text)> {
+      is_permutation(listed, of.coverage.scenes.map(scene => (scene.taken, scene.name)))
+        and (every i in 1..listed.size { listed[i - 1].0.day_number() <= listed[i].0.day_number() })
+        and csv == "taken,scene\n" + listed.flat_map(((taken, name)) => "{taken},{name}\n".bytes)
+    }
+  }
+
   if not of.is_complete() { return none }
-  rows = of.coverage.scenes.map(scene => "{scene.taken},{scene.name}\n")
-  "taken,scene\n" + rows.sorted().join("")
+  var listed: List<(Date, Text)> = of.coverage.scenes.map(scene => (scene.taken, scene.name))
+  listed.sort()
+  var csv = "taken,scene\n"
+  prove is_permutation(listed, of.coverage.scenes.map(scene => (scene.taken, scene.name)))
+  prove every i in 1..listed.size { listed[i - 1].0.day_number() <= listed[i].0.day_number() }
+  for at, (taken, name) in listed {
+    invariant csv == "taken,scene\n" + listed[..at].flat_map(((t, n)) => "{t},{n}\n".bytes)
+
+    csv.add("{taken},{name}\n")
+  }
+
+  csv
 }
 
 table explanation(reason: SkipReason) -> Str {
