@@ -24,6 +24,14 @@ spec fn are_apart(strips: [Strip]) -> Bool {
   }
 }
 
+// Each of the strip's four edges has a gap, so it isn't empty and couldn't be any smaller.
+spec fn Strip.is_trimmed(self, states: [List<CellState>]) -> Bool {
+  (any row in @top..@bottom { is_gap(states, @left, row) })
+    and (any row in @top..@bottom { is_gap(states, @right - 1, row) })
+    and (any column in @left..@right { is_gap(states, column, @top) })
+    and any column in @left..@right { is_gap(states, column, @bottom - 1) }
+}
+
 // Lays tracks of `width` columns from west to east, each starting at the first gap that's left,
 // which takes the fewest tracks. A strip runs on through at most `bridge` rows that have no gap.
 pub fn plan(states: [List<CellState>], width: Width, bridge: u32) -> List<Strip> {
@@ -35,6 +43,7 @@ pub fn plan(states: [List<CellState>], width: Width, bridge: u32) -> List<Strip>
 
   claim are_apart(result)
   claim every strip in result { 1 <= strip.right - strip.left <= width }
+  claim every strip in result { strip.is_trimmed(states) }
 
   column_count = states.map(line => line.size).max() else return []
   var strips = List<Strip>(), left = 0
@@ -42,6 +51,8 @@ pub fn plan(states: [List<CellState>], width: Width, bridge: u32) -> List<Strip>
     invariant every strip in strips {
       1 <= strip.right - strip.left <= width and strip.right <= left
     }
+
+    invariant every strip in strips { strip.is_trimmed(states) }
 
     if any row in 0..states.size { is_gap(states, left, row) } {
       right = min(left + width, column_count)
@@ -65,6 +76,7 @@ fn track(states: [List<CellState>], left: Int, right: Int, bridge: u32) -> List<
 
   claim are_apart(result)
   claim every strip in result { left <= strip.left < strip.right <= right }
+  claim every strip in result { strip.is_trimmed(states) }
 
   var strips = List<Strip>()
   for row in 0..states.size {
@@ -72,6 +84,7 @@ fn track(states: [List<CellState>], left: Int, right: Int, bridge: u32) -> List<
       left <= strip.left < strip.right <= right and 0 <= strip.top < strip.bottom <= row
     }
 
+    invariant every strip in strips { strip.is_trimmed(states) }
     invariant every j, b in strips {
       every i in 0..j { strips[i].bottom <= b.top }
     }
@@ -101,7 +114,10 @@ fn row_strip(states: [List<CellState>], left: Int, right: Int, row: Int) -> Stri
   }
 
   claim if result is some(strip) {
-    left <= strip.left < strip.right <= right and strip.top == row and strip.bottom == row + 1
+    left <= strip.left < strip.right <= right
+      and strip.top == row
+      and strip.bottom == row + 1
+      and strip.is_trimmed(states)
   }
 
   var first = left, end = right
