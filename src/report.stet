@@ -2,9 +2,13 @@
 import time { Date }
 import ./coverage { CellState }
 import ./order { Order, SkipReason, Skipped }
-import ./strips { Width }
+import ./strips { Strip, Width }
 
 pub fn summary(of: Order) -> Text {
+  claim if not of.is_complete() {
+    result.ends_with(" covered, {of.coverage.counts().outstanding} outstanding\n")
+  }
+
   day = if of.today is some(today) { "{today}" } else { "No scenes yet" }
   counts = of.coverage.counts()
   if of.is_complete() {
@@ -41,14 +45,37 @@ pub fn map(of: Order) -> Text {
 
 // Lists the strips to request next as CSV.
 pub fn requests(of: Order, width: Width, bridge: u32) -> Text {
+  spec cell_states = of.coverage.states()
+  spec planned = strips.plan(cell_states, width, bridge)
+  claim result
+    == "column,row,width,height,outstanding\n"
+      + planned.flat_map(strip => request_line(strip, cell_states))
+
   states = of.coverage.states()
   var csv = "column,row,width,height,outstanding\n"
-  for strip in strips.plan(states, width, bridge) {
+  plan = strips.plan(states, width, bridge)
+  for at, strip in plan {
+    invariant csv
+      == "column,row,width,height,outstanding\n"
+        + plan[..at].flat_map(done => request_line(done, states))
+
     size = "{strip.right - strip.left},{strip.bottom - strip.top}"
     csv.add("{strip.left},{strip.top},{size},{strip.gap_count(states)}\n")
   }
 
   csv
+}
+
+spec fn request_line(strip: Strip, states: [List<CellState>]) -> [u8] {
+  (width, height) = (strip.right - strip.left, strip.bottom - strip.top)
+  "{strip.left},{strip.top},{width},{height},{strip.gaps(states)}\n".bytes
+}
+
+// The last column of the requests adds up to the outstanding count in the summary.
+pub proof fn requests_add_up_to_summary(of: Order, width: Width, bridge: u32) {
+  spec states = of.coverage.states()
+  claim strips.plan(states, width, bridge).sum(strip => strip.gaps(states))
+    == of.coverage.counts().outstanding
 }
 
 // Lists a completed order's scenes as CSV, oldest first. An open order has no list.

@@ -1,4 +1,6 @@
 // Groups the outstanding cells into north-south strips to request next.
+part proofs/strips
+
 import ./coverage { CellState }
 
 // The columns left..right of the rows top..bottom. The ends aren't included.
@@ -18,6 +20,14 @@ spec fn is_requested(strips: [Strip], column: Int, row: Int) -> Bool {
   any strip in strips { strip.has(column, row) }
 }
 
+spec fn requests_every_gap(strips: [Strip], states: [List<CellState>]) -> Bool {
+  every row, line in states {
+    every column in 0..line.size {
+      if is_gap(states, column, row) { is_requested(strips, column, row) }
+    }
+  }
+}
+
 spec fn are_apart(strips: [Strip]) -> Bool {
   every j, b in strips {
     every i in 0..j { strips[i].right <= b.left or strips[i].bottom <= b.top }
@@ -35,13 +45,9 @@ spec fn Strip.is_trimmed(self, states: [List<CellState>]) -> Bool {
 // Lays tracks of `width` columns from west to east, each starting at the first gap that's left,
 // which takes the fewest tracks. A strip runs on through at most `bridge` rows that have no gap.
 pub fn plan(states: [List<CellState>], width: Width, bridge: u32) -> List<Strip> {
-  claim every row, line in states {
-    every column in 0..line.size {
-      if is_gap(states, column, row) { is_requested(result, column, row) }
-    }
-  }
-
-  claim are_apart(result)
+  claim requests_every_gap(result, states) and are_apart(result)
+  claim result.sum(strip => strip.gaps(states))
+    == states.sum(line => line.count(state => state == :outstanding))
   claim every strip in result { 1 <= strip.right - strip.left <= width }
   claim every strip in result { strip.is_trimmed(states) }
 
@@ -63,6 +69,7 @@ pub fn plan(states: [List<CellState>], width: Width, bridge: u32) -> List<Strip>
     }
   }
 
+  proof gaps_add_up(strips, states)
   strips
 }
 
@@ -127,10 +134,28 @@ fn row_strip(states: [List<CellState>], left: Int, right: Int, row: Int) -> Stri
   Strip { left: first, right: end, top: row, bottom: row + 1 }
 }
 
+// The number of outstanding cells in the strip.
+pub spec fn Strip.gaps(self, states: [List<CellState>]) -> Int {
+  range_list(@top, @bottom).sum(row => row_gaps(states, @left, @right, row))
+}
+
+spec fn row_gaps(states: [List<CellState>], left: Int, right: Int, row: Int) -> Int {
+  range_list(left, right).sum(column => Int(is_gap(states, column, row)))
+}
+
 pub fn Strip.gap_count(self, states: [List<CellState>]) -> Int {
+  claim result == @gaps(states)
+
   var count = 0
   for row in @top..@bottom {
-    for column in @left..@right { count += Int(is_gap(states, column, row)) }
+    invariant count == range_list(@top, row).sum(above => row_gaps(states, @left, @right, above))
+
+    spec rows_above = count
+    for column in @left..@right {
+      invariant count == rows_above + row_gaps(states, @left, column, row)
+
+      count += Int(is_gap(states, column, row))
+    }
   }
 
   count
