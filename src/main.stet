@@ -47,6 +47,9 @@ fn create(file: cli.File, created: Order) { io.save_new(file.path(), saved.encod
 
 // Applies `step` while other runs wait, saves the result, and describes it.
 fn change<E>(file: cli.File, step: pure fn(edit Order) -> List<Skipped> fails E) -> Text {
+  // Whatever the step is, what's saved is the order that was read, or a later state of it.
+  claim before saved.encode(now) { last decode returned was and may_become(was, now) }
+
   var description = ""
   io.update(file.path(), contents => {
     var current = decode(file, contents else fail io.error(file.path(), :missing))
@@ -57,6 +60,13 @@ fn change<E>(file: cli.File, step: pure fn(edit Order) -> List<Skipped> fails E)
   })
 
   description
+}
+
+spec fn may_become(was: Order, now: Order) -> Bool {
+  now.span == was.span
+    and now.coverage.region == was.coverage.region
+    and (if was.today is some(day) { order.has_reached(now.today, day) })
+    and if was.is_complete() { identical(now, was) }
 }
 
 fn load(file: cli.File) -> Order { decode(file, io.read(file.path())) }
@@ -110,6 +120,10 @@ fn withdraw(file: cli.File, name: Str) -> Text {
 
 // Returns what to print.
 fn run(command: Command) -> Text {
+  claim if command is :status(_) | :map(_) | :strips(_, _) | :deliver(_) {
+    create never called and change never called
+  }
+
   match command {
     :new(file, region_file, options) => {
       created = Order.new(read_input(region_file, parse.region), options.days)

@@ -35,7 +35,7 @@ fn is_fresh(scene: Scene, today: Date?, span: u32) -> Bool {
   today is some(day) and 0 <= days_between(scene.taken, day) <= span
 }
 
-fn has_reached(today: Date?, day: Date) -> Bool {
+pub fn has_reached(today: Date?, day: Date) -> Bool {
   today is some(now) and days_between(day, now) >= 0
 }
 
