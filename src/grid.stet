@@ -15,6 +15,15 @@ pub fn Region.has_ordered_cell(self) -> Bool {
   }
 }
 
+pub const region_cells = ascii_set("#.")
+
+pub fn Region.is_well_drawn(self) -> Bool {
+  is_rectangle(@rows) and @rows.all(row => row.bytes.all(byte => region_cells.has(byte)))
+}
+
+// A row that has lost or gained a cell puts the rest of its cells in the wrong place.
+pub fn is_rectangle(rows: [Text]) -> Bool { rows.all(row => row.size == rows[0].size) }
+
 // Names are printed in CSV and in messages, so they hold nothing that would need quoting there.
 pub type SceneName = Text where is_scene_name(it)
 

@@ -4,7 +4,7 @@ part proofs/order
 import time { Date, days_between }
 import ./coverage { Coverage, are_all_needed, covers }
 import ./delivery
-import ./grid { Region, Scene, have_different_names }
+import ./grid { Region, Scene, have_different_names, is_rectangle }
 
 // `span` is the most days that may lie between two of its pictures. `today` is the latest day that
 // the order has been told about, and stops at the day on which it completes. From then on,
@@ -14,7 +14,8 @@ pub type Order {
   pub readonly today: Date?,
   pub readonly coverage: Coverage,
 }
-  claim @coverage.region.has_ordered_cell()
+  claim @coverage.region.is_well_drawn() and @coverage.region.has_ordered_cell()
+  claim every scene in @coverage.scenes { is_rectangle(scene.mask) }
   claim have_different_names(@coverage.scenes)
   claim every scene in @coverage.scenes { is_fresh(scene, @today, @span) }
   claim if covers(@coverage.scenes, @coverage.region) {
@@ -51,7 +52,7 @@ pub proof fn complete_order_is_clear_and_fits_its_span(order: Order) {
 }
 
 pub fn Order.new(region: Region, span: u32) -> Order {
-  proved require region.has_ordered_cell()
+  proved require region.is_well_drawn() and region.has_ordered_cell()
   claim result.coverage.region == region and result.span == span
   claim result.today is none and result.coverage.scenes.is_empty() and not result.is_complete()
 
@@ -60,6 +61,8 @@ pub fn Order.new(region: Region, span: u32) -> Order {
 
 pub table RestoreError | message: Str {
   empty_region         | "its region has no ordered cell"
+  bad_region           | "its region isn't a rectangle of # and ."
+  uneven_mask          | "it holds a mask whose rows aren't all the same length"
   repeated_name        | "it holds two scenes with the same name"
   outside_span         | "it holds a scene from outside its time span"
   redundant_scene      | "it's complete, but holds a scene that it doesn't need"
@@ -69,6 +72,8 @@ pub table RestoreError | message: Str {
 pub fn Order.restore(region: Region, span: u32, today: Date?, take scenes: List<Scene>) -> Order {
   claim succeeds
     == (region.has_ordered_cell()
+      and region.is_well_drawn()
+      and (every scene in old scenes { is_rectangle(scene.mask) })
       and have_different_names(old scenes)
       and every scene in old scenes { is_fresh(scene, today, span) }
       and if covers(old scenes, region) { are_all_needed(old scenes, region) })
@@ -80,6 +85,8 @@ pub fn Order.restore(region: Region, span: u32, today: Date?, take scenes: List<
   }
 
   if not region.has_ordered_cell() { fail RestoreError.empty_region }
+  if not region.is_well_drawn() { fail RestoreError.bad_region }
+  if not scenes.all(scene => is_rectangle(scene.mask)) { fail RestoreError.uneven_mask }
   if has_repeated_name(scenes) { fail RestoreError.repeated_name }
   if not scenes.all(scene => is_fresh(scene, today, span)) { fail RestoreError.outside_span }
   var restored = Coverage.new(region)
@@ -158,6 +165,7 @@ pub data Skipped { name: Text, reason: SkipReason }
 // Takes in scenes a day at a time, so that the order completes on the first day that it can, even
 // if several days arrive together. Returns the scenes that it had no use for.
 pub fn Order.feed(edit self, scenes: [Scene]) -> List<Skipped> {
+  require every scene in scenes { is_rectangle(scene.mask) }
   claim fails == (not (old self).is_complete() and has_conflict(old @coverage.scenes, scenes))
   claim if fails { identical(self, old self) }
   claim @span == old @span and @coverage.region == old @coverage.region

@@ -1,6 +1,6 @@
 // Reads the two kinds of file that people write: a region, and a list of scenes.
 import time { Date }
-import ./grid { Region, Scene, SceneName }
+import ./grid { Region, Scene, SceneName, is_rectangle, region_cells }
 
 pub table Problem | message: Str {
   bad_region_cell | "a region has only # (ordered) and . (not ordered)"
@@ -18,11 +18,10 @@ pub data Mistake { line_number: Int, problem: Problem }
 
 data Line { number: Int, text: Str }
 
-const region_cells = ascii_set("#.")
 const mask_cells = ascii_set("ox.")
 
 pub fn region(text: Str) -> Region {
-  claim if succeeds { result.has_ordered_cell() }
+  claim if succeeds { result.is_well_drawn() and result.has_ordered_cell() }
 
   drawn = Region { rows: drawing(content_lines(text), region_cells, :bad_region_cell) }
   if not drawn.has_ordered_cell() { fail Mistake { line_number: 1, problem: :empty_region } }
@@ -30,6 +29,10 @@ pub fn region(text: Str) -> Region {
 }
 
 pub fn scenes(text: Str) -> List<Scene> {
+  claim if succeeds {
+    every found in result { is_rectangle(found.mask) }
+  }
+
   lines = content_lines(text)
   var found = List<Scene>(), start = 0
   while start < lines.size {
@@ -59,6 +62,10 @@ fn position(word: Str) -> i32? { i32.of(try word.to_int()) }
 
 // Reads a rectangle of cells.
 fn drawing(lines: [Line], cells: AsciiSet, bad_cell: Problem) -> List<Text> {
+  claim if succeeds {
+    is_rectangle(result) and every row in result { row.bytes.all(byte => cells.has(byte)) }
+  }
+
   var rows = List<Text>()
   for line in lines {
     if not line.text.bytes.all(byte => cells.has(byte)) { fail line.mistake(bad_cell) }

@@ -38,6 +38,16 @@ test "a file that holds two scenes with one name is refused" {
   }
 }
 
+test "a file with a damaged region or an uneven mask is refused" {
+  expect decode(first_release.replace(`["##"]`, each(`["##","#"]`, `["#X"]`))) fails Unreadable {
+    reason: "its region isn't a rectangle of # and .",
+  }
+
+  expect decode(file_with([scene("a", 1, "o xo")])) fails Unreadable {
+    reason: "it holds a mask whose rows aren't all the same length",
+  }
+}
+
 test "a redundant scene is refused in a completed order's file, but not in an open one's" {
   expect decode(file_with([
     scene("a", 1, "oo"),
