@@ -47,6 +47,23 @@ pub fn Scene.is_clear_at(self, column: Int, row: Int) -> Bool {
     and @mask[row - top][column - left] == 'o'
 }
 
+// Only the `o`s of a mask count, each at its own place. Cloud doesn't, nor anything off the mask.
+pub proof fn only_clear_marks_count(scene: Scene, column: Int, row: Int) {
+  claim every down, line in scene.mask {
+    every across, mark in line.bytes {
+      if column == scene.left + across and row == scene.top + down {
+        scene.is_clear_at(column, row) == (mark == 'o')
+      }
+    }
+  }
+
+  claim if scene.is_clear_at(column, row) {
+    any down, line in scene.mask {
+      any across in 0..line.size { column == scene.left + across and row == scene.top + down }
+    }
+  }
+}
+
 pub spec fn have_different_names(scenes: [Scene]) -> Bool {
   scenes.all_distinct(scene => scene.name)
 }
