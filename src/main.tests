@@ -7,6 +7,7 @@ const files: List<(Str, [u8])> = [
   ("wood", "###\n##.\n"),
   ("west", "scene w 2020-06-01 0 0\noo\nox\n"),
   ("east", "scene e 2020-06-20 1 0\nxo\nxo\n"),
+  ("cloud", "scene c 2020-06-01 0 0\nxx\n"),
   ("south", "scene s 2020-07-01 -1 1\nxxo\n"),
 ]
 
@@ -85,6 +86,15 @@ test "strips list today's gaps, or a later day's without changing the order" wit
   })
 }
 
+test "strips are ten columns wide and bridge no row, unless the options say so" with scenarios {
+  with_order(() => {
+    header = "column,row,width,height,outstanding\n"
+    _ = output("new p -", "###########\n...........\n#..........\n")
+    expect output("strips p") == "{header}0,0,10,1,10\n0,2,1,1,1\n10,0,1,1,1\n"
+    expect output("strips p --bridge 1") == "{header}0,0,10,3,11\n10,0,1,1,1\n"
+  })
+}
+
 test "a wrong mask is withdrawn and corrected, but only while the order is open" with scenarios {
   with_order(() => {
     _ = output("add o west east")
@@ -120,6 +130,16 @@ test "a scene may be dated tomorrow, but no later" with scenarios {
   })
 }
 
+test "an order may be moved on to tomorrow, but no later" with scenarios {
+  with_order(() => {
+    today = time.date(Clock.now())
+    tomorrow = today.plus_days(1) else panic("it's a date")
+    later = today.plus_days(2) else panic("it's a date")
+    expect_failure("advance o {later}", 1, "{later} is in the future")
+    expect output("advance o {tomorrow}").contains("{tomorrow}: 0 of 5")
+  })
+}
+
 test "an order is never overwritten, or made up" with scenarios {
   with_order(() => {
     _ = output("add o west")
@@ -143,6 +163,7 @@ table Concurrent | arguments: Str {
   add_rest       | "add o east south"
   advance        | "advance o 2020-07-02"
   withdraw       | "withdraw o w"
+  withdraw_held  | "withdraw o c"
   read           | "status o"
 }
 
@@ -150,10 +171,20 @@ test "two commands at once act as if one ran after the other" with scenarios {
   set_time_limit(120s)
   first = each(Concurrent.all)
   second = each(Concurrent.all)
-  with_order(() => check_concurrent(first.arguments, second.arguments))
+  with_order(() => {
+    _ = output("add o cloud")
+    check_concurrent(first.arguments, second.arguments)
+  })
 }
 
 test "whatever fails, the order is the old one or the new one" with scenarios {
   command = each("new p wood", "add o west", "add o west east south", "advance o 2020-07-02")
   with_order(() => check_all_or_nothing(command))
+}
+
+test "whatever fails, a scene is withdrawn or still held" with scenarios {
+  with_order(() => {
+    _ = output("add o west east")
+    check_all_or_nothing("withdraw o w")
+  })
 }

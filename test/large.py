@@ -43,10 +43,12 @@ def gaps(names):
 
 
 def check_strips(missing):
-    for column, row, width, height, _ in (map(int, r) for r in records(run("strips", "order"))):
+    for column, row, width, height, count in (map(int, r) for r in records(run("strips", "order"))):
         assert width <= 10
+        columns = ((1 << width) - 1) << column
+        assert 0 < count == sum(bin(line & columns).count("1") for line in missing[row : row + height])
         for y in range(row, row + height):
-            missing[y] &= ~(((1 << width) - 1) << column)
+            missing[y] &= ~columns
     assert not any(missing)
 
 
