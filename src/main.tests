@@ -2,6 +2,8 @@
 import server/scenarios {
   CommandResult, check_all_or_nothing, check_concurrent, read_file, run_command, write_file,
 }
+import ./grid { Region }
+import ./samples { Picture, Shape, gaps, june, marked, region }
 
 const files: List<(Str, [u8])> = [
   ("wood", "###\n##.\n"),
@@ -186,5 +188,128 @@ test "whatever fails, a scene is withdrawn or still held" with scenarios {
   with_order(() => {
     _ = output("add o west east")
     check_all_or_nothing("withdraw o w")
+  })
+}
+
+// With so few names and days, scenes often clash, repeat and age out.
+type Name = a | b | c | d | e
+type Day = Int where 1 <= it <= 6
+data Pass { name: Name, day: Day, picture: Picture }
+type Passes = List<Pass> where it.size <= 3
+type Step = add(Passes) | add_again | advance(Day) | withdraw(Name)
+type Steps = List<Step> where it.size <= 8
+
+// An order with a span of two days, as README.md and NOTES.md describe it. Its day starts at 0.
+type Model { area: Region, today: Int = 0, held: List<Pass> = [] }
+
+fn Pass.scene(self) -> Scene { @picture.scene(@name.name, @day) }
+
+fn Pass.text(self) -> Text {
+  shot = @scene()
+  "scene {shot.name} {shot.taken} {shot.left} {shot.top}\n{shot.mask.join("\n")}\n"
+}
+
+fn Model.gaps(self) -> Set<(Int, Int)> { gaps(@area, @held.map(pass => pass.scene())) }
+
+fn Model.walk_to(edit self, day: Int) {
+  while @today < day and not @gaps().is_empty() {
+    @today += 1
+    today = @today
+    @held.retain(pass => today - pass.day <= 2)
+  }
+}
+
+// Returns the lines about skipped scenes, or none if the feed is refused.
+fn Model.add(edit self, passes: [Pass]) -> List<Text>? {
+  var lines = List<Text>(), arrivals = List<Pass>()
+  for pass in passes {
+    if (@held + arrivals).first_where(other => other.name == pass.name) is some(namesake) {
+      if namesake.scene() != pass.scene() { return none }
+      lines.push("Skipped {pass.name}: it was added before")
+    } else {
+      arrivals.push(pass)
+    }
+  }
+
+  for pass in arrivals.sorted_by(pass => pass.day) {
+    @walk_to(pass.day)
+    if pass.day > @today {
+      lines.push("Skipped {pass.name}: the order is complete")
+    } else if @today - pass.day > 2 {
+      lines.push("Skipped {pass.name}: it's too old")
+    } else {
+      @held.push(pass)
+    }
+  }
+
+  lines
+}
+
+fn Model.map(self) -> Text {
+  var drawing = @area.rows.map(row => copy row.replace("#", "o").bytes)
+  for (column, row) in @gaps() { drawing[row][column] = '#' }
+  drawing.map(row => "{row.utf8_lossy()}\n").join("")
+}
+
+// Takes the step in the model and in the tool, and compares what it says about scenes and cells.
+fn take_step(edit model: Model, step: Step) {
+  before = model.gaps()
+  passes: List<Pass> = match step {
+    :add(offered) => offered
+    :add_again => model.held
+    :advance(_) | :withdraw(_) => []
+  }
+
+  (command, skipped): (Text, List<Text>?) = match step {
+    :add(_) | :add_again => ("add p -", model.add(passes))
+    :advance(day) => {
+      model.walk_to(day)
+      ("advance p {june(day)}", some([]))
+    }
+    :withdraw(name) => {
+      is_held = model.held.any(pass => pass.name == name)
+      model.held.retain(pass => pass.name != name)
+      ("withdraw p {name}", if is_held { some([]) } else { none })
+    }
+  }
+
+  outcome = run_command(command, input: passes.map(pass => pass.text()).join(""))
+  expect outcome.exit_code == if skipped is none { 1 } else { 0 }
+  if skipped is some(lines) {
+    gained = before.difference(model.gaps()).size.with_noun("cell", "cells")
+    reopened = model.gaps().difference(before).size
+    expected =
+      lines.map(line => "{line}\n").join("") + "{gained} newly covered, {reopened} reopened\n"
+    expect outcome.stdout == expected + output("status p") + run_command("deliver p").stdout
+  }
+}
+
+test "what the commands print agrees with a model" (shape: Shape, steps: Steps) with scenarios {
+  set_time_limit(120s)
+  with_order(() => {
+    _ = output("new p - --days 2", shape.drawing.replace(" ", "\n"))
+    var model = Model { area: region(shape.drawing) }
+    ordered = marked(model.area.rows, '#').size
+    cells = ordered.with_noun("cell", "cells")
+    for step in steps {
+      take_step(edit model, step)
+      expect output("map p") == model.map()
+
+      day = if model.today == 0 { "No scenes yet" } else { "{june(model.today)}" }
+      left = model.gaps().size
+      if left > 0 {
+        expect output("status p")
+          == "{day}: {ordered - left} of {cells} covered, {left} outstanding\n"
+        continue
+      }
+
+      lines = output("deliver p").lines().map(line => copy line)
+      delivered = model.held.filter(pass => lines.has("{june(pass.day)},{pass.name}"))
+      expect lines.size == 1 + delivered.size
+        and Model { ..model, held: delivered }.gaps().is_empty()
+      scenes = delivered.size.with_noun("scene", "scenes")
+      expect output("status p") == "{day}: complete, {cells} covered by {scenes}\n"
+      break
+    }
   })
 }
