@@ -37,6 +37,14 @@ test "an unsorted backlog completes on the first day that it can" {
   expect skipped == [Skipped { name: "c", reason: :not_needed }]
 }
 
+test "every scene from after the day of completion is reported as skipped" {
+  var order = fed("#", [])
+  skipped =
+    order.feed([scene("d", 3, "o"), scene("a", 1, "o"), scene("b", 2, "x"), scene("c", 2, "o")])
+  expect skipped.map(later => later.name).join(" ") == "b c d"
+  expect skipped.all(later => later.reason == :not_needed)
+}
+
 test "the delivery is chosen from all of the last day's scenes" {
   scenes = [scene("a", 1, "ox"), scene("b", 2, "xo"), scene("c", 2, "oo"), scene("d", 3, "oo")]
   expect fed("##", scenes).names() == "c"
