@@ -18,7 +18,7 @@ pub fn Region.has_ordered_cell(self) -> Bool {
 pub const region_cells = ascii_set("#.")
 
 pub fn Region.is_well_drawn(self) -> Bool {
-  is_rectangle(@rows) and @rows.all(row => row.bytes.all(byte => region_cells.has(byte)))
+  is_rectangle(@rows) and @rows.all(row => row.bytes.skip(0, region_cells) == row.size)
 }
 
 // A row that has lost or gained a cell puts the rest of its cells in the wrong place.
