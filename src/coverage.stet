@@ -187,8 +187,6 @@ pub fn Coverage.drop_redundant(edit self, rank: pure fn(Scene) -> Int) {
   spec before = @scenes
   @scenes.sort_by(rank)
   for at in reverse 0..@scenes.size {
-    invariant every scene in @scenes { before.has(scene) }
-    invariant if have_different_names(before) { have_different_names(@scenes) }
     invariant if covers(before, @region) { covers(@scenes, @region) }
     invariant every later in at..@scenes.size { is_needed(@scenes[later], @scenes, @region) }
 

@@ -101,7 +101,6 @@ fn has_repeated_name(scenes: [Scene]) -> Bool {
 
   var names = Set<Str>()
   for at, scene in scenes {
-    invariant have_different_names(scenes[..at])
     invariant every earlier in scenes[..at] { names.has(earlier.name) }
     invariant every name in names { scenes[..at].any(earlier => earlier.name == name) }
 
@@ -188,29 +187,21 @@ pub fn Order.feed(edit self, scenes: [Scene]) -> List<Skipped> {
   spec start = old self
   spec before = @coverage.scenes
   for at, scene in arrivals {
-    invariant @coverage.region == old @coverage.region
     invariant have_different_names(@coverage.scenes)
     invariant every held in @coverage.scenes { is_fresh(held, @today, @span) }
     invariant keeps_fresh(@coverage.scenes, before, @today, @span)
     invariant keeps_fresh(@coverage.scenes, arrivals[..at], @today, @span)
-    invariant @today == start.today or any offered in scenes { @today == offered.taken }
-    invariant if start.today is some(day) { has_reached(@today, day) }
-    invariant missed_no_day(start, scenes, @today)
     invariant every held in @coverage.scenes { before.has(held) or arrivals[..at].has(held) }
 
-    prove every other in before { other.name != scene.name }
-    prove every other in arrivals[..at] { other.name != scene.name }
+    // The day only moves on from one that left a gap, and only as far as the next scene.
+    invariant missed_no_day(start, scenes, @today)
+
     prove every held in @coverage.scenes { held.name != scene.name }
 
     if not has_reached(@today, scene.taken) {
       if @coverage.is_full() {  // It completed on an earlier day.
         skipped.append(skip_all(arrivals[at..], :not_needed))
         break
-      }
-
-      prove every later in arrivals[at..] { days_between(scene.taken, later.taken) >= 0 }
-      prove every other in before + scenes {
-        before.has(other) or arrivals[..at].has(other) or arrivals[at..].has(other)
       }
 
       proof cannot_complete_before(scene.taken, start, scenes, @coverage.scenes, @today)

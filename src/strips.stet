@@ -58,8 +58,6 @@ pub fn plan(states: [List<CellState>], width: Width, bridge: u32) -> List<Strip>
       1 <= strip.right - strip.left <= width and strip.right <= left
     }
 
-    invariant every strip in strips { strip.is_trimmed(states) }
-
     if any row in 0..states.size { is_gap(states, left, row) } {
       right = min(left + width, column_count)
       strips.append(track(states, left, right, bridge))
@@ -91,7 +89,6 @@ fn track(states: [List<CellState>], left: Int, right: Int, bridge: u32) -> List<
       left <= strip.left < strip.right <= right and 0 <= strip.top < strip.bottom <= row
     }
 
-    invariant every strip in strips { strip.is_trimmed(states) }
     invariant every j, b in strips {
       every i in 0..j { strips[i].bottom <= b.top }
     }
@@ -148,8 +145,6 @@ pub fn Strip.gap_count(self, states: [List<CellState>]) -> Int {
 
   var count = 0
   for row in @top..@bottom {
-    invariant count == range_list(@top, row).sum(above => row_gaps(states, @left, @right, above))
-
     spec rows_above = count
     for column in @left..@right {
       invariant count == rows_above + row_gaps(states, @left, column, row)

@@ -47,11 +47,6 @@ proof fn gaps_by_row(strip: Strip, states: [List<CellState>]) {
     row_gaps(states, strip.left, strip.right, row) == share_of_row(strip, states, row)
   } by {
     if 0 <= row < states.size {
-      sum_same(
-        range_list(strip.left, strip.right),
-        column => Int(is_gap(states, column, row)),
-        column => share_of_cell(strip, states, column, row),
-      )
       same_sum_on_ranges(
         strip.left,
         strip.right,
@@ -95,12 +90,6 @@ proof fn row_adds_up(strips: [Strip], states: [List<CellState>], row: Int) {
     == strips.sum(strip => share_of_row(strip, states, row))
 
   spec columns = range_list(0, states[row].size)
-  prove every column in columns {
-    Int(is_gap(states, column, row))
-      == strips.sum(strip => share_of_cell(strip, states, column, row))
-  } by {
-    cell_counts_once(strips, states, column, row)
-  }
 
   sum_by_rows_or_columns(
     strips,
@@ -109,18 +98,4 @@ proof fn row_adds_up(strips: [Strip], states: [List<CellState>], row: Int) {
     strip => share_of_row(strip, states, row),
     column => Int(is_gap(states, column, row)),
   )
-  prove every n in 0..=states[row].size {
-    states[row][..n].count(state => state == :outstanding) == row_gaps(states, 0, n, row)
-  }
-}
-
-proof fn cell_counts_once(strips: [Strip], states: [List<CellState>], column: Int, row: Int) {
-  require are_apart(strips)
-
-  claim strips.sum(strip => share_of_cell(strip, states, column, row))
-    == Int(is_requested(strips, column, row) and is_gap(states, column, row))
-
-  if strips.size > 0 {
-    cell_counts_once(strips[..strips.size - 1], states, column, row)
-  }
 }
