@@ -17,6 +17,10 @@
 6. Every outstanding cell is in exactly one strip, and no strip is wider than was asked for.
 7. A command changes the saved order completely or not at all, even if it's killed or another runs
    beside it.
+8. An order's region and span never change, and its day never goes back.
+9. An order has an ordered cell, and the scenes that it holds have different names.
+10. The delivery names exactly the completed order's scenes.
+11. Every strip has a gap, and the strips' `outstanding` column adds up to the count in `status`.
 
 ## Other rules that a user would notice
 - An order's day comes from `add` and `advance`, and not from the calendar. It never goes back, so an
@@ -31,6 +35,9 @@
   withdrawn.
 - A scene's name starts with an ASCII letter or digit, and has only those and `_ - . :`.
 - A region needs an ordered cell. The rows of a region, or of one mask, are all the same length.
+  Spaces around a line are ignored, so they can't stand for cells.
+- Every command refuses an order's file that breaks one of these rules, as one that was edited by hand
+  may. None tries to repair it.
 - "Newly covered" and "reopened" compare before and after the command, so a cell that ages out and
   is covered again in the same feed is in neither.
 - Strips are listed from west to east by track, and from north to south within a track. They may

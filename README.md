@@ -74,18 +74,42 @@ seconds and 4.4 GB.
 ## What's proved, and what's tested
 
 Proved, for every input:
+- A new order has the region and the span that it was given, and no command changes them. Every
+  order has an ordered cell.
 - Each ordered cell is counted once, as covered or outstanding. It's covered exactly when a scene
-  that the order holds shows it clear.
+  that the order holds has an `o` at that place in its mask.
 - An order holds only scenes that it was fed, and none that's too old on the order's day. Feeding an
   order or moving it on loses no fresh scene while it stays open.
+- An order's day never goes back. A feed only moves it to the day of one of that feed's scenes, and
+  never past a day on which the held and the fed scenes could have completed it.
+- No two held scenes have the same name, so withdrawing takes out exactly one. An open order turns
+  down a feed exactly when two different scenes, held or fed, share a name.
 - A completed order's scenes show every ordered cell clear, and any two of them fit the time span.
-  None of them could be left out.
-- Feeding, advancing or withdrawing never changes a completed order, and an order reads back from
-  its JSON as it was saved.
-- Each outstanding cell is in exactly one strip, and no strip is wider than was asked for.
+  None of them could be left out. The delivery has one line for each, oldest first, and no others.
+- No command changes a completed order, and `status`, `map`, `strips` and `deliver` save nothing.
+- An order reads back from its JSON as it was saved.
+- Each outstanding cell is in exactly one strip. No strip is wider than was asked for, and each of
+  its four edges has a gap. The `outstanding` column counts each strip's gaps, and adds up to the
+  outstanding count that `status` prints.
+
+Where the proofs stop:
+- They start from the region, scenes and options that were read. Of the input files, it's only
+  proved that an accepted region or mask is a rectangle, and that a region has only `#` and `.`, with
+  at least one `#`.
+- They end at the order that's encoded for saving, and at the text that's built for printing.
+- They cover the calls that return, and don't rule out a panic or running out of memory.
+
+Checked at run time:
+- An order's file, each time that it's loaded. It's refused if it has no ordered cell, a misshapen
+  region or mask, two scenes with one name, a scene outside its span or, once complete, a redundant
+  scene. Damage that leaves a possible order, such as an `x` that became an `o`, isn't noticed.
+- That the masks in a feed are rectangles.
 
 Only tested:
-- Reading the input files, placing a mask on the grid, and all that's printed.
-- That a backlog completes an order on the first day that it can. This is compared with a model.
-- That the delivery prefers wide scenes and then newer ones, and that strips are trimmed to their gaps.
+- That the input files are read as they were written, that each command passes on its arguments and
+  prints its text, the exit codes, and that a date in the future is refused.
+- The map, the rest of the status line, and the lines about skipped scenes and changed cells. These
+  are compared with a model.
+- That the delivery prefers wide scenes and then newer ones.
+- Where tracks start, the order of the strips, and `--bridge`.
 - That the order's file survives a kill, a power loss, a failing disk and two commands at once.
