@@ -43,7 +43,11 @@ data Refused { message: Text }
 // An order's file is only ever written by these two.
 claim never uses files except [files.read, create, change]
 
-fn create(file: cli.File, created: Order) { io.save_new(file.path(), saved.encode(created)) }
+fn create(file: cli.File, created: Order) {
+  claim never uses files except [io.save_new]  // It can't replace an order that's there.
+
+  io.save_new(file.path(), saved.encode(created))
+}
 
 // Applies `step` while other runs wait, saves the result, and describes it.
 fn change<E>(file: cli.File, step: pure fn(edit Order) -> List<Skipped> fails E) -> Text {
