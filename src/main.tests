@@ -121,6 +121,25 @@ test "a bad scene refuses the whole feed" with scenarios {
   })
 }
 
+test "an indented row doesn't slide over cells that weren't seen clear" with scenarios {
+  with_order(() => {
+    message = "-:3: this row isn't indented like the one above (use . for an empty cell)"
+    expect_failure("add o -", 1, message, "scene s 2020-06-01 0 0\nooo\n xoo\n")
+    expect_failure("add o -", 1, message, "scene s 2020-06-01 0 0\nooo\n ooo\n")
+  })
+}
+
+test "a mask whose header is commented out doesn't join the scene above" with scenarios {
+  with_order(() => {
+    expect_failure(
+      "add o -",
+      1,
+      "-:5: a blank line or a comment splits this row from the one above",
+      "scene s 2020-06-01 0 0\nooo\n\n// scene t 2020-01-01 50 50\nooo\n",
+    )
+  })
+}
+
 test "a scene may be dated tomorrow, but no later" with scenarios {
   with_order(() => {
     today = time.date(Clock.now())
