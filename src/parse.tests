@@ -1,3 +1,5 @@
+import ./samples { marked }
+
 test "a region is read without its comments and blank lines" {
   found = region("\u{feff}// The north wood\r\n.##\r\n\r\n  ##. \r\n")
   expect found == Region { rows: [".##", "##."] }
@@ -44,6 +46,56 @@ test "a mistake in a scene is reported with its line" {
   }
 
   expect found == Mistake { line_number: case.line, problem: case.problem }
+}
+
+table Margin | text: Str {
+  flush      | ""
+  space      | " "
+  spaces     | "  "
+  tab        | "\t"
+}
+
+table Filler | text: Str {
+  nothing    | ""
+  blank      | "\n"
+  spaces     | "   \n"
+  comment    | "// note\n"
+  header     | "// scene b 2026-06-01 5 5\n"
+}
+
+// One row of a drawing, and the ways to type it.
+data TypedRow { above: Filler, before: Margin, is_marked: [Bool; 3], after: Margin }
+type TypedRows = List<TypedRow> where 1 <= it.size <= 3
+
+// Every row starts with `mark`, so that the drawing is a region or a mask with a known top left.
+fn typed(rows: [TypedRow], mark: Str) -> Text {
+  rows
+    .map(row => {
+      cells = row.is_marked.map(is_marked => if is_marked { mark } else { "." }).join("")
+      "{row.above.text}{row.before.text}{mark}{cells}{row.after.text}\n"
+    })
+    .join("")
+}
+
+// Returns where a person sees each `mark` in the text, counting from the first one.
+fn seen(text: Str, mark: u8) -> Set<(Int, Int)> {
+  screen = text.lines()
+    .map(line => if line.starts_with("//") { "" } else { line.replace("\t", " ".repeat(8)) })
+  top = screen.find_where(line => line.has(mark)) else panic("every row has the mark")
+  marked(screen, mark, -screen[top].find_or_end(mark), -top)
+}
+
+test "a drawing is read just as it looks, or else refused" (rows: TypedRows) {
+  (mark, header) = each(("#", ""), ("o", "scene a 2026-06-01 0 0\n"))
+  text = typed(rows, mark)
+  found = (if header == "" { region(text).rows } else { scenes(header + text)[0].mask }) catch _ {
+    // It's only refused if the marks that start its rows aren't one below the other.
+    expect (any row in 0..rows.size { not seen(text, mark[0]).has((0, row)) })
+      or rows.any(row => row.before != rows[0].before)
+    return
+  }
+
+  expect marked(found, mark[0]) == seen(text, mark[0])
 }
 
 test "damaged input is read or refused, and never panics" (position: u16, new_byte: u8?) {
