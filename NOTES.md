@@ -21,6 +21,7 @@
 9. An order has an ordered cell, and the scenes that it holds have different names.
 10. The delivery names exactly the completed order's scenes.
 11. Every strip has a gap, and the strips' `outstanding` column adds up to the count in `status`.
+12. A region or a mask is read just as it looks, or else refused.
 
 ## Other rules that a user would notice
 - An order's day comes from `add` and `advance`, and not from the calendar. It never goes back, so an
@@ -35,7 +36,8 @@
   withdrawn.
 - A scene's name starts with an ASCII letter or digit, and has only those and `_ - . :`.
 - A region needs an ordered cell. The rows of a region, or of one mask, are all the same length.
-  Spaces around a line are ignored, so they can't stand for cells.
+  Spaces can't stand for cells: a drawing may be indented as a whole, and spaces after a row are
+  ignored.
 - Every command refuses an order's file that breaks one of these rules, as one that was edited by hand
   may. None tries to repair it.
 - "Newly covered" and "reopened" compare before and after the command, so a cell that ages out and

@@ -16,7 +16,8 @@ Draw the region, with `#` for an ordered cell and `.` for any other. Its top lef
 
 A scene is a line `scene NAME DATE COLUMN ROW` that places its top left, and then its mask: `o` is
 clear, `x` is cloud and `.` is outside the footprint. It may reach past the region on any side. A
-file holds any number of scenes, in any order. Blank lines and lines that start with `//` are skipped.
+file holds any number of scenes, in any order. Blank lines and lines that start with `//` are skipped,
+but they can't come between two rows of a region or a mask, and those rows must be indented alike.
 
     $ cat > june.txt <<END
     scene west-1 2026-06-01 0 0

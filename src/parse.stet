@@ -6,6 +6,8 @@ pub table Problem | message: Str {
   bad_region_cell | "a region has only # (ordered) and . (not ordered)"
   empty_region    | "the region has no ordered cell (#)"
   uneven_rows     | "this row isn't as long as the one above"
+  shifted_row     | "this row isn't indented like the one above (use . for an empty cell)"
+  split_rows      | "a blank line or a comment splits this row from the one above"
   bad_header      | "expected: scene NAME DATE COLUMN ROW"
   bad_name        | "a name starts with a letter or a digit, and has only those and _ - . :"
   bad_date        | "expected a date such as 2026-06-01"
@@ -16,7 +18,7 @@ pub table Problem | message: Str {
 
 pub data Mistake { line_number: Int, problem: Problem }
 
-data Line { number: Int, text: Str }
+data Line { number: Int, indent: Str, text: Str }
 
 const mask_cells = ascii_set("ox.")
 
@@ -60,29 +62,33 @@ fn scene(header: Line, mask_lines: [Line]) -> Scene {
 
 fn position(word: Str) -> i32? { i32.of(try word.to_int()) }
 
-// Reads a rectangle of cells.
+// Reads a rectangle of cells. Each row has to be right below the one before it, or its cells would
+// count somewhere other than where they were drawn.
 fn drawing(lines: [Line], cells: AsciiSet, bad_cell: Problem) -> List<Text> {
   claim if succeeds {
     is_rectangle(result) and every row in result { row.bytes.all(byte => cells.has(byte)) }
   }
 
   var rows = List<Text>()
-  for line in lines {
+  for at, line in lines {
     if not line.text.bytes.all(byte => cells.has(byte)) { fail line.mistake(bad_cell) }
     if line.text.size != lines[0].text.size { fail line.mistake(:uneven_rows) }
+    if line.indent != lines[0].indent { fail line.mistake(:shifted_row) }
+    if line.number != lines[0].number + at { fail line.mistake(:split_rows) }
     rows.push(line.text)
   }
 
   rows
 }
 
-// Leaves out a byte-order mark, blank lines, comments and the spaces around each line.
+// Leaves out a byte-order mark, blank lines and comments, and splits the spaces off each line.
 fn content_lines(text: Str) -> List<Line> {
   var lines = List<Line>()
   for index, line in text.trim_prefix("\u{feff}").lines() {
     content = line.trim()
     if content.is_empty() or content.starts_with("//") { continue }
-    lines.push(Line { number: index + 1, text: content })
+    indent = line.first_bytes(line.size - line.trim_start().size)
+    lines.push(Line { number: index + 1, indent, text: content })
   }
 
   lines

@@ -1,7 +1,7 @@
 import ./samples { marked }
 
 test "a region is read without its comments and blank lines" {
-  found = region("\u{feff}// The north wood\r\n.##\r\n\r\n  ##. \r\n")
+  found = region("\u{feff}// The north wood\r\n\r\n  .##\r\n  ##. \r\n\r\n")
   expect found == Region { rows: [".##", "##."] }
   expect found.has(1, 0) and found.has(0, 1)
   expect not found.has(0, 0) and not found.has(3, 0) and not found.has(1, -1)
@@ -9,6 +9,8 @@ test "a region is read without its comments and blank lines" {
 
 expect region("##\n#o") fails Mistake { line_number: 2, problem: :bad_region_cell }
 expect region("##\n\n#") fails Mistake { line_number: 3, problem: :uneven_rows }
+expect region(".##\n  ##.") fails Mistake { line_number: 2, problem: :shifted_row }
+expect region(".##\n\n##.") fails Mistake { line_number: 3, problem: :split_rows }
 expect region(each("", "..\n..")) fails Mistake { line_number: 1, problem: :empty_region }
 
 test "each scene has a header and a mask" {
