@@ -48,6 +48,11 @@ test "a file with a damaged region or an uneven mask is refused" {
   }
 }
 
+test "a file with a mask that couldn't have been fed is refused" {
+  mask = each(`["éo"]`, `["Ox"]`, `["o x"]`, `[""]`, `[]`)
+  expect decode(first_release.replace(`["ox"]`, mask)) fails Unreadable { .. }
+}
+
 test "a redundant scene is refused in a completed order's file, but not in an open one's" {
   expect decode(file_with([
     scene("a", 1, "oo"),
