@@ -39,6 +39,14 @@ fn is_alphanumeric(byte: u8) -> Bool { byte.is_letter() or byte.is_digit() }
 // top left is at column `left` and row `top`, and it may reach past any side of the region.
 pub data Scene { name: SceneName, taken: Date, left: i32, top: i32, mask: List<Text> }
 
+pub const mask_cells = ascii_set("ox.")
+
+pub fn Scene.is_well_drawn(self) -> Bool {
+  not @mask.is_empty()
+    and is_rectangle(@mask)
+    and @mask.all(row => not row.is_empty() and row.bytes.skip(0, mask_cells) == row.size)
+}
+
 pub fn Scene.is_clear_at(self, column: Int, row: Int) -> Bool {
   top = Int(@top)
   left = Int(@left)

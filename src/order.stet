@@ -15,7 +15,7 @@ pub type Order {
   pub readonly coverage: Coverage,
 }
   claim @coverage.region.is_well_drawn() and @coverage.region.has_ordered_cell()
-  claim every scene in @coverage.scenes { is_rectangle(scene.mask) }
+  claim every scene in @coverage.scenes { scene.is_well_drawn() }
   claim have_different_names(@coverage.scenes)
   claim every scene in @coverage.scenes { is_fresh(scene, @today, @span) }
   claim if covers(@coverage.scenes, @coverage.region) {
@@ -73,7 +73,7 @@ pub fn Order.restore(region: Region, span: u32, today: Date?, take scenes: List<
   claim succeeds
     == (region.has_ordered_cell()
       and region.is_well_drawn()
-      and (every scene in old scenes { is_rectangle(scene.mask) })
+      and (every scene in old scenes { scene.is_well_drawn() })
       and have_different_names(old scenes)
       and every scene in old scenes { is_fresh(scene, today, span) }
       and if covers(old scenes, region) { are_all_needed(old scenes, region) })
@@ -164,7 +164,7 @@ pub data Skipped { name: Text, reason: SkipReason }
 // Takes in scenes a day at a time, so that the order completes on the first day that it can, even
 // if several days arrive together. Returns the scenes that it had no use for.
 pub fn Order.feed(edit self, scenes: [Scene]) -> List<Skipped> {
-  require every scene in scenes { is_rectangle(scene.mask) }
+  require every scene in scenes { scene.is_well_drawn() }
   claim fails == (not (old self).is_complete() and has_conflict(old @coverage.scenes, scenes))
   claim if fails { identical(self, old self) }
   claim @span == old @span and @coverage.region == old @coverage.region

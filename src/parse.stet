@@ -1,6 +1,6 @@
 // Reads the two kinds of file that people write: a region, and a list of scenes.
 import time { Date }
-import ./grid { Region, Scene, SceneName, is_rectangle, region_cells }
+import ./grid { Region, Scene, SceneName, is_rectangle, mask_cells, region_cells }
 
 pub table Problem | message: Str {
   bad_region_cell | "a region has only # (ordered) and . (not ordered)"
@@ -18,9 +18,7 @@ pub table Problem | message: Str {
 
 pub data Mistake { line_number: Int, problem: Problem }
 
-data Line { number: Int, indent: Str, text: Str }
-
-const mask_cells = ascii_set("ox.")
+data Line { number: Int, indent: Str, text: Str } where not text.is_empty()
 
 pub fn region(text: Str) -> Region {
   claim if succeeds { result.is_well_drawn() and result.has_ordered_cell() }
@@ -32,7 +30,7 @@ pub fn region(text: Str) -> Region {
 
 pub fn scenes(text: Str) -> List<Scene> {
   claim if succeeds {
-    every found in result { is_rectangle(found.mask) }
+    every found in result { found.is_well_drawn() }
   }
 
   lines = content_lines(text)
