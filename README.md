@@ -95,8 +95,8 @@ Proved, for every input:
 
 Where the proofs stop:
 - They start from the region, scenes and options that were read. Of the input files, it's only
-  proved that an accepted region or mask is a rectangle, and that a region has only `#` and `.`, with
-  at least one `#`.
+  proved that an accepted region or mask is a rectangle of its own marks, and that a region has at
+  least one `#`.
 - They end at the order that's encoded for saving, and at the text that's built for printing.
 - They cover the calls that return, and don't rule out a panic or running out of memory.
 
@@ -104,7 +104,7 @@ Checked at run time:
 - An order's file, each time that it's loaded. It's refused if it has no ordered cell, a misshapen
   region or mask, two scenes with one name, a scene outside its span or, once complete, a redundant
   scene. Damage that leaves a possible order, such as an `x` that became an `o`, isn't noticed.
-- That the masks in a feed are rectangles.
+- That the masks in a feed are rectangles of `o`, `x` and `.`.
 
 Only tested:
 - That the input files are read as they were written, that each command passes on its arguments and

@@ -4,7 +4,7 @@ part proofs/order
 import time { Date, days_between }
 import ./coverage { Coverage, are_all_needed, covers }
 import ./delivery
-import ./grid { Region, Scene, have_different_names, is_rectangle }
+import ./grid { Region, Scene, have_different_names }
 
 // `span` is the most days that may lie between two of its pictures. `today` is the latest day that
 // the order has been told about, and stops at the day on which it completes. From then on,
@@ -62,7 +62,7 @@ pub fn Order.new(region: Region, span: u32) -> Order {
 pub table RestoreError | message: Str {
   empty_region         | "its region has no ordered cell"
   bad_region           | "its region isn't a rectangle of # and ."
-  uneven_mask          | "it holds a mask whose rows aren't all the same length"
+  bad_mask             | "it holds a mask that isn't a rectangle of o, x and ."
   repeated_name        | "it holds two scenes with the same name"
   outside_span         | "it holds a scene from outside its time span"
   redundant_scene      | "it's complete, but holds a scene that it doesn't need"
@@ -86,7 +86,7 @@ pub fn Order.restore(region: Region, span: u32, today: Date?, take scenes: List<
 
   if not region.has_ordered_cell() { fail RestoreError.empty_region }
   if not region.is_well_drawn() { fail RestoreError.bad_region }
-  if not scenes.all(scene => is_rectangle(scene.mask)) { fail RestoreError.uneven_mask }
+  if not scenes.all(scene => scene.is_well_drawn()) { fail RestoreError.bad_mask }
   if has_repeated_name(scenes) { fail RestoreError.repeated_name }
   if not scenes.all(scene => is_fresh(scene, today, span)) { fail RestoreError.outside_span }
   var restored = Coverage.new(region)

@@ -46,6 +46,8 @@ pub fn scenes(text: Str) -> List<Scene> {
 }
 
 fn scene(header: Line, mask_lines: [Line]) -> Scene {
+  claim if succeeds { result.is_well_drawn() }
+
   words = header.text.words().list()
   ["scene", name, date, column, row] = words else fail header.mistake(:bad_header)
   if mask_lines.is_empty() { fail header.mistake(:empty_mask) }
@@ -65,6 +67,10 @@ fn position(word: Str) -> i32? { i32.of(try word.to_int()) }
 fn drawing(lines: [Line], cells: AsciiSet, bad_cell: Problem) -> List<Text> {
   claim if succeeds {
     is_rectangle(result) and every row in result { row.bytes.all(byte => cells.has(byte)) }
+  }
+
+  claim if succeeds {
+    result.size == lines.size and every row in result { not row.is_empty() }
   }
 
   var rows = List<Text>()

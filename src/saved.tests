@@ -44,13 +44,15 @@ test "a file with a damaged region or an uneven mask is refused" {
   }
 
   expect decode(file_with([scene("a", 1, "o xo")])) fails Unreadable {
-    reason: "it holds a mask whose rows aren't all the same length",
+    reason: "it holds a mask that isn't a rectangle of o, x and .",
   }
 }
 
 test "a file with a mask that couldn't have been fed is refused" {
   mask = each(`["éo"]`, `["Ox"]`, `["o x"]`, `[""]`, `[]`)
-  expect decode(first_release.replace(`["ox"]`, mask)) fails Unreadable { .. }
+  expect decode(first_release.replace(`["ox"]`, mask)) fails Unreadable {
+    reason: "it holds a mask that isn't a rectangle of o, x and .",
+  }
 }
 
 test "a redundant scene is refused in a completed order's file, but not in an open one's" {
