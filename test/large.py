@@ -6,6 +6,7 @@ Its answers are compared with a model that keeps each row of cells as the bits o
 import datetime
 import os
 import random
+import resource
 import subprocess
 
 SIDE, SWATH, PATCH = 1000, 250, 25
@@ -91,3 +92,22 @@ with open("passes", "w") as file:
 run("new", "tiles", "region")
 run("add", "tiles", "passes")
 assert len(records(run("deliver", "tiles"))) == 90_000
+
+
+def seconds_to_feed(order, days):
+    """Feeds a new order 4,000 passes over two far corners, spread over this many days."""
+    with open("passes", "w") as file:
+        for n in range(4000):
+            date = datetime.date(2010, 1, 1) + datetime.timedelta(n % days)
+            file.write(f"scene north{n} {date} 0 0\no\nscene south{n} {date} 1999 1999\nx\n")
+    run("new", order, "region")
+    before = resource.getrusage(resource.RUSAGE_CHILDREN).ru_utime
+    assert run("add", order, "passes").endswith("1 of 2 cells covered, 1 outstanding\n")
+    return resource.getrusage(resource.RUSAGE_CHILDREN).ru_utime - before
+
+
+# A backlog mustn't cost a look at the whole region for each of its days.
+with open("region", "w") as file:
+    file.write("#" + "." * 1999 + "\n" + ("." * 2000 + "\n") * 1998 + "." * 1999 + "#\n")
+one_day, many_days = seconds_to_feed("rush", 1), seconds_to_feed("backlog", 4000)
+assert many_days < 10 * one_day + 0.5, (one_day, many_days)
