@@ -1,4 +1,5 @@
 // Which cells of a region some scenes show clear. It knows nothing about dates.
+import cost
 import ./grid { Region, Scene, have_different_names }
 
 pub type CellState = unordered | outstanding | covered
@@ -68,6 +69,7 @@ pub fn Coverage.retain(edit self, keeps: pure fn(Scene) -> Bool) {
 
 // Adds `change` to each cell that the scene shows clear.
 fn count_scene(edit looks: List<List<Int>>, scene: Scene, change: Int) {
+  claim cost.steps() <= scene.mask.sum(marks => marks.size + 1)
   claim looks.size == (old looks).size
   claim every row, line in looks { line.size == (old looks)[row].size }
   claim every row, line in looks {
@@ -82,6 +84,7 @@ fn count_scene(edit looks: List<List<Int>>, scene: Scene, change: Int) {
 
 fn count_row(edit line: List<Int>, scene: Scene, row: Int, change: Int) {
   require scene.top <= row < scene.top + scene.mask.size
+  claim cost.steps() <= scene.mask[row - scene.top].size
   claim line.size == (old line).size
   claim every column, count in line {
     count == (old line)[column] + if scene.is_clear_at(column, row) { change } else { 0 }
@@ -135,6 +138,7 @@ pub fn Coverage.counts(self) -> Counts {
 
 pub fn Coverage.is_full(self) -> Bool {
   claim result == covers(@scenes, @region)
+  claim cost.steps() == 0  // A feed asks this on each of its days.
 
   every row, line in @looks {
     every column in 0..line.size { @state_at(column, row) != :outstanding }
