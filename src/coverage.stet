@@ -4,14 +4,16 @@ import ./grid { Region, Scene, have_different_names }
 
 pub type CellState = unordered | outstanding | covered
 
-// `looks` says how many of the scenes show each ordered cell clear, so that adding or dropping a
-// scene takes time for that scene alone.
+// `looks` says how many of the scenes show each cell clear, and `gaps` how many ordered cells have
+// no look, so that adding or dropping a scene takes time for that scene alone.
 pub type Coverage {
   pub readonly region: Region,
   pub readonly scenes: List<Scene>,
   looks: List<List<Int>>,
+  gaps: Int,
 }
   claim has_shape(@looks, @region)
+  claim @gaps == gaps_in(@looks, @region)
   claim every row, line in @looks {
     every column, count in line {
       count == @scenes.count(scene => scene.is_clear_at(column, row))
@@ -20,6 +22,14 @@ pub type Coverage {
 
 spec fn has_shape(looks: [List<Int>], region: Region) -> Bool {
   looks.size == region.rows.size and every row, line in looks { line.size == region.rows[row].size }
+}
+
+spec fn gaps_in(looks: [List<Int>], region: Region) -> Int {
+  range_list(0, looks.size).sum(row => gaps_in_row(looks[row], region, row))
+}
+
+spec fn gaps_in_row(line: [Int], region: Region, row: Int) -> Int {
+  range_list(0, line.size).sum(column => Int(region.has(column, row) and line[column] == 0))
 }
 
 pub spec fn is_shown(scenes: [Scene], column: Int, row: Int) -> Bool {
@@ -37,13 +47,18 @@ pub spec fn covers(scenes: [Scene], region: Region) -> Bool {
 pub fn Coverage.new(region: Region) -> Coverage {
   claim result.region == region and result.scenes.is_empty()
 
-  Coverage { region, scenes: [], looks: region.rows.map(line => List.filled(line.size, 0)) }
+  Coverage {
+    region,
+    scenes: [],
+    looks: region.rows.map(line => List.filled(line.size, 0)),
+    gaps: region.rows.sum(line => line.bytes.count(byte => byte == '#')),
+  }
 }
 
 pub fn Coverage.add(edit self, take scene: Scene) {
   claim @region == old @region and @scenes == old @scenes + [old scene]
 
-  count_scene(edit @looks, scene, 1)
+  @gaps += count_scene(edit @looks, @region, scene, 1)
   @scenes.push(scene)
 }
 
@@ -52,7 +67,7 @@ pub fn Coverage.retain(edit self, keeps: pure fn(Scene) -> Bool) {
   claim @region == old @region and @scenes == (old @scenes).filter(keeps)
 
   for at, scene in @scenes {
-    invariant has_shape(@looks, @region)
+    invariant has_shape(@looks, @region) and @gaps == gaps_in(@looks, @region)
     invariant every row, line in @looks {
       every column, count in line {
         count
@@ -61,14 +76,15 @@ pub fn Coverage.retain(edit self, keeps: pure fn(Scene) -> Bool) {
       }
     }
 
-    if not keeps(scene) { count_scene(edit @looks, scene, -1) }
+    if not keeps(scene) { @gaps += count_scene(edit @looks, @region, scene, -1) }
   }
 
   @scenes.retain(keeps)
 }
 
-// Adds `change` to each cell that the scene shows clear.
-fn count_scene(edit looks: List<List<Int>>, scene: Scene, change: Int) {
+// Adds `change` to each cell that the scene shows clear. Returns how many more gaps that leaves.
+fn count_scene(edit looks: List<List<Int>>, region: Region, scene: Scene, change: Int) -> Int {
+  claim result == gaps_in(looks, region) - gaps_in(old looks, region)
   claim cost.steps() <= scene.mask.sum(marks => marks.size + 1)
   claim looks.size == (old looks).size
   claim every row, line in looks { line.size == (old looks)[row].size }
@@ -79,11 +95,21 @@ fn count_scene(edit looks: List<List<Int>>, scene: Scene, change: Int) {
   }
 
   (top, bottom) = overlap(scene.top, scene.mask.size, looks.size)
-  for row in top..bottom { count_row(edit looks[row], scene, row, change) }
+  var opened = 0
+  for row in top..bottom {
+    invariant opened == gaps_in(looks, region) - gaps_in(old looks, region)
+    invariant cost.steps()
+      <= scene.mask[..(row - scene.top).clamp(0, scene.mask.size)].sum(marks => marks.size + 1)
+
+    opened += count_row(edit looks[row], region, scene, row, change)
+  }
+
+  opened
 }
 
-fn count_row(edit line: List<Int>, scene: Scene, row: Int, change: Int) {
+fn count_row(edit line: List<Int>, region: Region, scene: Scene, row: Int, change: Int) -> Int {
   require scene.top <= row < scene.top + scene.mask.size
+  claim result == gaps_in_row(line, region, row) - gaps_in_row(old line, region, row)
   claim cost.steps() <= scene.mask[row - scene.top].size
   claim line.size == (old line).size
   claim every column, count in line {
@@ -91,9 +117,24 @@ fn count_row(edit line: List<Int>, scene: Scene, row: Int, change: Int) {
   }
 
   (left, right) = overlap(scene.left, scene.mask[row - scene.top].size, line.size)
+  var opened = 0
   for column in left..right {
-    if scene.is_clear_at(column, row) { line[column] += change }
+    invariant opened == gaps_in_row(line, region, row) - gaps_in_row(old line, region, row)
+
+    if not scene.is_clear_at(column, row) { continue }
+    spec before = line
+    had = line[column]
+    line[column] = had + change
+    if region.has(column, row) { opened += Int(had + change == 0) - Int(had == 0) }
+    proof sum_differs_at(
+      range_list(0, line.size),
+      column,
+      at => Int(region.has(at, row) and line[at] == 0),
+      at => Int(region.has(at, row) and before[at] == 0),
+    )
   }
+
+  opened
 }
 
 // Returns the start and the end of the part of a stretch that lies in 0..limit.
@@ -140,9 +181,13 @@ pub fn Coverage.is_full(self) -> Bool {
   claim result == covers(@scenes, @region)
   claim cost.steps() == 0  // A feed asks this on each of its days.
 
-  every row, line in @looks {
-    every column in 0..line.size { @state_at(column, row) != :outstanding }
+  prove every row, line in @looks {
+    (gaps_in_row(line, @region, row) == 0)
+      == every column, count in line { not (@region.has(column, row) and count == 0) }
   }
+
+  prove (@gaps == 0) == every row, line in @looks { gaps_in_row(line, @region, row) == 0 }
+  @gaps == 0
 }
 
 // Returns the number of outstanding cells that the scene would cover.
@@ -232,6 +277,6 @@ fn Coverage.swap_remove(edit self, at: Int) {
   require 0 <= at < @scenes.size
   claim is_one_fewer(@scenes, old @scenes, (old @scenes)[at], @region)
 
-  count_scene(edit @looks, @scenes[at], -1)
+  @gaps += count_scene(edit @looks, @region, @scenes[at], -1)
   _ = @scenes.swap_remove(at)
 }
