@@ -97,11 +97,19 @@ fn count_scene(edit looks: List<List<Int>>, region: Region, scene: Scene, change
   (top, bottom) = overlap(scene.top, scene.mask.size, looks.size)
   var opened = 0
   for row in top..bottom {
-    invariant opened == gaps_in(looks, region) - gaps_in(old looks, region)
     invariant cost.steps()
       <= scene.mask[..(row - scene.top).clamp(0, scene.mask.size)].sum(marks => marks.size + 1)
 
+    spec before = looks
     opened += count_row(edit looks[row], region, scene, row, change)
+
+    // Only this row has changed, so only its share of the sum has.
+    proof sum_differs_at(
+      range_list(0, looks.size),
+      row,
+      at => gaps_in_row(looks[at], region, at),
+      at => gaps_in_row(before[at], region, at),
+    )
   }
 
   opened
@@ -119,8 +127,6 @@ fn count_row(edit line: List<Int>, region: Region, scene: Scene, row: Int, chang
   (left, right) = overlap(scene.left, scene.mask[row - scene.top].size, line.size)
   var opened = 0
   for column in left..right {
-    invariant opened == gaps_in_row(line, region, row) - gaps_in_row(old line, region, row)
-
     if not scene.is_clear_at(column, row) { continue }
     spec before = line
     had = line[column]

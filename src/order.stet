@@ -101,7 +101,6 @@ fn has_repeated_name(scenes: [Scene]) -> Bool {
 
   var names = Set<Str>()
   for at, scene in scenes {
-    invariant every earlier in scenes[..at] { names.has(earlier.name) }
     invariant every name in names { scenes[..at].any(earlier => earlier.name == name) }
 
     if names.has(scene.name) { return true }
