@@ -67,6 +67,8 @@ By July 2 the first scene is too old. One more pass then finishes the order.
 
 `-` reads a region or scenes from standard input. The exit code is 1 if the command was refused, 2
 for a wrong command line or a file that can't be read or written, and 3 if the output was lost.
+If the output's reader has gone, as after `| head`, the command is done and ends quietly by SIGPIPE,
+which a shell shows as 141.
 
 An open order keeps the masks of all its fresh scenes, in its file and in memory. With 25 million
 cells and 775 MB of masks, `status` took 2 seconds and 1.8 GB. Adding a backlog of 1.5 GB took 10

@@ -7,6 +7,7 @@ import datetime
 import os
 import random
 import resource
+import signal
 import subprocess
 
 SIDE, SWATH, PATCH = 1000, 250, 25
@@ -111,3 +112,9 @@ with open("region", "w") as file:
     file.write("#" + "." * 1999 + "\n" + ("." * 2000 + "\n") * 1998 + "." * 1999 + "#\n")
 one_day, many_days = seconds_to_feed("rush", 1), seconds_to_feed("backlog", 4000)
 assert many_days < 10 * one_day + 0.5, (one_day, many_days)
+
+# A command whose reader has gone is still done, and ends as other tools do.
+reader, writer = os.pipe()
+os.close(reader)
+ended = subprocess.run([os.environ["PROGRAM"], "advance", "rush", "2011-01-01"], stdout=writer)
+assert ended.returncode == -signal.SIGPIPE and run("status", "rush").startswith("2011-01-01: ")
