@@ -5,8 +5,20 @@
   fit together. An order made with `--days 29` has the stricter reading.
 - **May a late scene complete an order with pictures that were already dropped?** We assume not.
   What's dropped is gone, so a late scene only counts together with what the order still holds.
+  So if a pass of June 28 arrives after one of July 2, it can't pair with one of June 1.
+- **Should a wrong date be undoable?** Today it isn't. A scene of June 2 that's typed as September 2,
+  once that day has come, drops the June scenes for good. Withdrawing it doesn't move the day back,
+  so the desk has to start a new order and feed it again. Keeping dropped scenes would mend this and
+  the late scene above, but the order's file would keep growing.
 - **How small is "a small set of scenes"?** We take it to mean that none of them can be left out. It
   isn't always the smallest possible set, which can take far too long to find.
+- **Should the order's file have a checksum?** It has none, so an `x` that's turned into an `o` there
+  counts as clear, and can complete the order. A checksum would catch that, but would change the
+  file's format and rule out mending it by hand.
+- **Should a region or a mask state its size?** They don't, so a file that's cut off at the end of a
+  row reads as a smaller drawing. That orders or covers fewer cells, with no warning.
+- **Does anyone need comments or blank lines between a drawing's rows?** We assume not, and refuse
+  them, since they'd let a mask that has lost its header pass as more rows of the scene above.
 
 ## Rules that must always hold
 1. Every ordered cell is counted exactly once, as covered or as outstanding.

@@ -109,10 +109,10 @@ Checked at run time:
 - That the masks in a feed are rectangles of `o`, `x` and `.`.
 
 Only tested:
-- That the input files are read as they were written, that each command passes on its arguments and
-  prints its text, the exit codes, and that a date in the future is refused.
+- That the input files are read as they were written, that each command passes on its arguments,
+  saves its change and prints its text, the exit codes, and that a date in the future is refused.
 - The map, the rest of the status line, and the lines about skipped scenes and changed cells. These
   are compared with a model.
-- That the delivery prefers wide scenes and then newer ones.
-- Where tracks start, the order of the strips, and `--bridge`.
+- That the delivery is chosen from all the fresh scenes, and prefers wide ones and then newer ones.
+- That neighboring gaps share a strip, where tracks start, the order of the strips, and `--bridge`.
 - That the order's file survives a kill, a power loss, a failing disk and two commands at once.
