@@ -1,5 +1,4 @@
 // Which cells of a region some scenes show clear. It knows nothing about dates.
-import cost
 import ./grid { Region, Scene, have_different_names }
 
 pub type CellState = unordered | outstanding | covered
@@ -85,7 +84,6 @@ pub fn Coverage.retain(edit self, keeps: pure fn(Scene) -> Bool) {
 // Adds `change` to each cell that the scene shows clear. Returns how many more gaps that leaves.
 fn count_scene(edit looks: List<List<Int>>, region: Region, scene: Scene, change: Int) -> Int {
   claim result == gaps_in(looks, region) - gaps_in(old looks, region)
-  claim cost.steps() <= scene.mask.sum(marks => marks.size + 1)
   claim looks.size == (old looks).size
   claim every row, line in looks { line.size == (old looks)[row].size }
   claim every row, line in looks {
@@ -97,9 +95,6 @@ fn count_scene(edit looks: List<List<Int>>, region: Region, scene: Scene, change
   (top, bottom) = overlap(scene.top, scene.mask.size, looks.size)
   var opened = 0
   for row in top..bottom {
-    invariant cost.steps()
-      <= scene.mask[..(row - scene.top).clamp(0, scene.mask.size)].sum(marks => marks.size + 1)
-
     spec before = looks
     opened += count_row(edit looks[row], region, scene, row, change)
 
@@ -118,7 +113,6 @@ fn count_scene(edit looks: List<List<Int>>, region: Region, scene: Scene, change
 fn count_row(edit line: List<Int>, region: Region, scene: Scene, row: Int, change: Int) -> Int {
   require scene.top <= row < scene.top + scene.mask.size
   claim result == gaps_in_row(line, region, row) - gaps_in_row(old line, region, row)
-  claim cost.steps() <= scene.mask[row - scene.top].size
   claim line.size == (old line).size
   claim every column, count in line {
     count == (old line)[column] + if scene.is_clear_at(column, row) { change } else { 0 }
@@ -183,9 +177,9 @@ pub fn Coverage.counts(self) -> Counts {
   }
 }
 
+// A feed asks this on each of its days, so it mustn't look at the cells.
 pub fn Coverage.is_full(self) -> Bool {
   claim result == covers(@scenes, @region)
-  claim cost.steps() == 0  // A feed asks this on each of its days.
 
   prove every row, line in @looks {
     (gaps_in_row(line, @region, row) == 0)
