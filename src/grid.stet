@@ -37,7 +37,8 @@ fn is_alphanumeric(byte: u8) -> Bool { byte.is_letter() or byte.is_digit() }
 
 // One picture. In its mask, `o` is clear, `x` is cloud and `.` is outside the footprint. The mask's
 // top left is at column `left` and row `top`, and it may reach past any side of the region.
-pub data Scene { name: SceneName, taken: Date, left: i32, top: i32, mask: List<Text> }
+// Copies of a scene share its mask, so they're cheap however large it is.
+pub data Scene { name: SceneName, taken: Date, left: i32, top: i32, mask: Frozen<List<Text>> }
 
 pub const mask_cells = ascii_set("ox.")
 

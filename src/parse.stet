@@ -56,7 +56,7 @@ fn scene(header: Line, mask_lines: [Line]) -> Scene {
     taken: Date.parse(date) else fail header.mistake(:bad_date),
     left: position(column) else fail header.mistake(:bad_position),
     top: position(row) else fail header.mistake(:bad_position),
-    mask: drawing(mask_lines, mask_cells, :bad_mask_cell),
+    mask: Frozen.of(drawing(mask_lines, mask_cells, :bad_mask_cell)),
   }
 }
 

@@ -20,7 +20,7 @@ test "each scene has a header and a mask" {
   expect first.is_clear_at(-1, 2) and first.is_clear_at(0, 3)
   expect not first.is_clear_at(0, 2) and not first.is_clear_at(-1, 3)
   expect not first.is_clear_at(1, 3) and not first.is_clear_at(0, 4)
-  expect second.mask == ["x"]
+  expect second.mask.value == ["x"]
 }
 
 expect scenes("// No passes today\n").is_empty()
@@ -90,7 +90,11 @@ fn seen(text: Str, mark: u8) -> Set<(Int, Int)> {
 test "a drawing is read just as it looks, or else refused" (rows: TypedRows) {
   (mark, header) = each(("#", ""), ("o", "scene a 2026-06-01 0 0\n"))
   text = typed(rows, mark)
-  found = (if header == "" { region(text).rows } else { scenes(header + text)[0].mask }) catch _ {
+  found = (if header == "" {
+    region(text).rows
+  } else {
+    scenes(header + text)[0].mask.value
+  }) catch _ {
     // It's only refused if the marks that start its rows aren't one below the other.
     expect (any row in 0..rows.size { not seen(text, mark[0]).has((0, row)) })
       or rows.any(row => row.before != rows[0].before)

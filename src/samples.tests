@@ -7,7 +7,7 @@ pub fn june(day: Int) -> Date {
 }
 
 pub fn scene(name: Str, day: Int, mask: Str, left: i32 = 0, top: i32 = 0) -> Scene {
-  Scene { name, taken: june(day), left, top, mask: mask.words().map(row => copy row) }
+  Scene { name, taken: june(day), left, top, mask: Frozen.of(mask.words().map(row => copy row)) }
 }
 
 pub fn region(drawing: Str) -> Region { Region { rows: drawing.words().map(row => copy row) } }
