@@ -107,6 +107,38 @@ test "a wrong mask is withdrawn and corrected, but only while the order is open"
   })
 }
 
+// An order for the region `####` that holds the scene `west`, in a file from the first release.
+const forest = `{"span":30,"today":"2026-06-01","region":{"rows":["####"]},"scenes":[`
+  + `{"name":"west","taken":"2026-06-01","left":0,"top":0,"mask":["oo"]}]}`
+
+test "a late mask completes an order with a picture that has aged since" with scenarios {
+  with_order(() => {
+    write_file("o", forest)
+    _ = output("add o -", "scene july 2026-07-02 0 0\nxxxo\n")
+    expect output("add o -", "scene east 2026-07-01 2 0\noo\n")
+      == "3 cells newly covered, 0 reopened\n2026-07-01: complete, 4 cells covered by 2 scenes\n"
+        + "taken,scene\n2026-06-01,west\n2026-07-01,east\n"
+  })
+}
+
+test "an old scene is kept, holds its name, and can still be delivered" with scenarios {
+  with_order(() => {
+    write_file("o", forest)
+    expect output("add o -", "scene july 2026-07-02 0 0\nxxxo\nscene may 2026-05-01 2 0\noo\n")
+      == "Kept may: it's too old to count today\n1 cell newly covered, 2 reopened\n"
+        + "2026-07-02: 1 of 4 cells covered, 3 outstanding\n"
+    message = "two different scenes are named west"
+    expect_failure("add o -", 1, message, "scene west 2026-07-02 0 0\nxx\n")
+
+    feed = "scene later 2026-07-05 0 0\noooo\nscene east 2026-07-01 2 0\noo\n"
+      + "scene west 2026-06-01 0 0\noo\n"
+    expect output("add o -", feed)
+      == "Skipped west: it was added before\nSkipped later: the order is complete\n"
+        + "3 cells newly covered, 0 reopened\n2026-07-01: complete, 4 cells covered by 2 scenes\n"
+        + "taken,scene\n2026-06-01,west\n2026-07-01,east\n"
+  })
+}
+
 test "a bad scene refuses the whole feed" with scenarios {
   with_order(() => {
     _ = output("add o west")
