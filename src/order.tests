@@ -141,3 +141,27 @@ test "agrees with a model that keeps all history" (
     expect order.coverage.scenes.all(held => model.recent().has(held))
   }
 }
+
+type Dated = List<(Day, Picture)> where it.size <= 8
+
+// This knows nothing of the order's day. It only asks whether some of the pictures would do.
+test "however its scenes arrive, an order is open only while none that fit its span cover it" (
+  shape: Shape,
+  span: ShortSpan,
+  pictures: Dated,
+  wait: Day,
+) {
+  area = region(shape.drawing)
+  var order = fed(shape.drawing, [], span), so_far = List<Scene>()
+  if each(false, true) { order.advance(june(wait)) }
+  for index, (day, picture) in pictures {
+    so_far.push(picture.scene("s{index}", day))
+    _ = order.feed(so_far[index..])
+    could_complete = so_far.any(oldest => {
+      fitting = so_far.filter(shot => 0 <= days_between(oldest.taken, shot.taken) <= span)
+      gaps(area, fitting).is_empty()
+    })
+
+    expect order.is_complete() == could_complete
+  }
+}
