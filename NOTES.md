@@ -3,13 +3,8 @@
 ## Open questions about the spec
 - **Does "within thirty days" include the thirtieth?** We assume so: pictures from June 1 and July 1
   fit together. An order made with `--days 29` has the stricter reading.
-- **May a late scene complete an order with pictures that were already dropped?** We assume not.
-  What's dropped is gone, so a late scene only counts together with what the order still holds.
-  So if a pass of June 28 arrives after one of July 2, it can't pair with one of June 1.
-- **Should a wrong date be undoable?** Today it isn't. A scene of June 2 that's typed as September 2,
-  once that day has come, drops the June scenes for good. Withdrawing it doesn't move the day back,
-  so the desk has to start a new order and feed it again. Keeping dropped scenes would mend this and
-  the late scene above, but the order's file would keep growing.
+- **Should a wrong date be undoable?** Today it isn't. Withdrawing a scene of June 2 that was typed
+  as September 2 doesn't move the day back.
 - **How small is "a small set of scenes"?** We take it to mean that none of them can be left out. It
   isn't always the smallest possible set, which can take far too long to find.
 - **Should the order's file have a checksum?** It has none, so an `x` that's turned into an `o` there
@@ -22,29 +17,33 @@
 
 ## Rules that must always hold
 1. Every ordered cell is counted exactly once, as covered or as outstanding.
-2. A cell is covered exactly when a picture that's still fresh shows it clear. Cloud never counts.
+2. A cell is covered exactly when a picture that's still fresh shows it clear. Cloud never counts,
+   and nor does a picture that's too old on the order's day.
 3. An order completes only when clear pictures of all its cells fit the allowed time span.
-4. A completed order stays complete, and its scenes never change.
+4. No command changes a completed order.
 5. The scenes that are delivered cover the whole order, and none of them is redundant.
 6. Every outstanding cell is in exactly one strip, and no strip is wider than was asked for.
 7. A command changes the saved order completely or not at all, even if it's killed or another runs
    beside it.
-8. An order's region and span never change, and its day never goes back.
+8. An order's region and span never change, and only completion moves its day back.
 9. An order has an ordered cell, and the scenes that it holds have different names.
 10. The delivery names exactly the completed order's scenes.
 11. Every strip has a gap, and the strips' `outstanding` column adds up to the count in `status`.
 12. A region or a mask is read just as it looks, or else refused.
+13. An order is never open while scenes that it was fed, and that weren't withdrawn, cover it within
+    its span, in whatever order they came.
 
 ## Other rules that a user would notice
-- An order's day comes from `add` and `advance`, and not from the calendar. It never goes back, so an
-  earlier date for `advance` or `strips --on` changes nothing.
-- `add` and `advance` refuse a date after tomorrow in UTC, since a mistyped year would drop every
-  scene for good. `strips --on` takes any date.
-- Scenes that arrive together are taken a day at a time. The order completes on the first day that it
-  can, and its delivery is chosen from all that's fresh on that day. Later scenes are skipped.
-- A scene that's too old, or that repeats one the order holds, is skipped with a line that says so.
+- An order's day comes from its commands, and not from the calendar. An earlier date for `advance` or
+  `strips --on` changes nothing.
+- `add` and `advance` refuse a date after tomorrow in UTC. `strips --on` takes any date.
+- The scenes of a feed that are dated after the day of completion are each reported as skipped. Kept
+  scenes that aren't delivered go without a line.
+- A scene that repeats a kept one is skipped with a line that says so.
+- "Kept NAME: it's too old to count today" is printed for a new scene that was already too old on the
+  order's day before the feed, unless the feed completes the order.
 - One malformed scene refuses the whole `add`. So does, in an open order, a different scene with the
-  name of one that's held or in the same feed. A name is free again once its scene is dropped or
+  name of one that's kept, however old, or in the same feed. A name is free again once its scene is
   withdrawn.
 - A scene's name starts with an ASCII letter or digit, and has only those and `_ - . :`.
 - A region needs an ordered cell. The rows of a region, or of one mask, are all the same length.

@@ -53,14 +53,21 @@ By July 2 the first scene is too old. One more pass then finishes the order.
     2026-06-20,east-1
     2026-07-03,west-2
 
+## Late masks and wrong dates
+
+An open order keeps every scene until it's withdrawn, but its counts, map and strips go by the fresh
+ones alone. An `add` completes the order if the kept and the new scenes cover it on any day, past or
+present. The earliest such day becomes the order's day, and the delivery is chosen from the scenes
+that were fresh then. A completed order keeps only its delivery.
+
 ## Commands
 
 | Command | What it does |
 |-|-|
 | `new ORDER REGION [--days 30]` | Starts an order in a new file. |
-| `add ORDER SCENES...` | Feeds in scenes, and moves the order on to the newest one's day. |
+| `add ORDER SCENES...` | Feeds in scenes, and completes the order or moves it on to the newest one's day. |
 | `advance ORDER DATE` | Moves the order on to a day that had no pass. |
-| `withdraw ORDER SCENE` | Takes a scene out of an open order, so that a corrected one can be added. |
+| `withdraw ORDER SCENE` | Takes a scene out of an open order, however old, so that a corrected one can be added. |
 | `status ORDER`, `map ORDER` | Count or draw the covered (`o`) and outstanding (`#`) cells. |
 | `strips ORDER [--width 10] [--bridge 0] [--on DATE]` | Lists north-south strips to request, as CSV. `--bridge` runs a strip on through that many rows with no gap. `--on` includes what will have reopened by then, and saves nothing. |
 | `deliver ORDER` | Lists a completed order's scenes as CSV. |

@@ -4,7 +4,7 @@ import io
 import system
 import time { Date }
 import ./grid { Scene }
-import ./order { Conflict, Order, Skipped, WithdrawError }
+import ./order { Conflict, Order, Unused, WithdrawError }
 import ./parse
 import ./report
 import ./saved
@@ -50,7 +50,7 @@ fn create(file: cli.File, created: Order) {
 }
 
 // Applies `step` while other runs wait, saves the result, and describes it.
-fn change<E>(file: cli.File, step: pure fn(edit Order) -> List<Skipped> fails E) -> Text {
+fn change<E>(file: cli.File, step: pure fn(edit Order) -> List<Unused> fails E) -> Text {
   // Whatever the step is, what's saved is the order that was read, or a later state of it.
   claim before saved.encode(now) { last decode returned was and may_become(was, now) }
 
@@ -58,8 +58,8 @@ fn change<E>(file: cli.File, step: pure fn(edit Order) -> List<Skipped> fails E)
   io.update(file.path(), contents => {
     var current = decode(file, contents else fail io.error(file.path(), :missing))
     before = current.coverage.states()
-    skipped = step(edit current)
-    description = report.change(before, current, skipped)
+    unused = step(edit current)
+    description = report.change(before, current, unused)
     saved.encode(current).into_bytes()
   })
 
@@ -69,7 +69,7 @@ fn change<E>(file: cli.File, step: pure fn(edit Order) -> List<Skipped> fails E)
 spec fn may_become(was: Order, now: Order) -> Bool {
   now.span == was.span
     and now.coverage.region == was.coverage.region
-    and (if was.today is some(day) { order.has_reached(now.today, day) })
+    and (if was.today is some(day) { now.is_complete() or order.has_reached(now.today, day) })
     and if was.is_complete() { identical(now, was) }
 }
 
@@ -90,7 +90,7 @@ fn read_input<T: Owned>(file: cli.FileOrDash, reader: fn(Str) -> T fails parse.M
   }
 }
 
-// A mistyped year would drop every scene for good. The one day's grace is for time zones.
+// A mistyped year would age every scene. The one day's grace is for time zones.
 fn is_in_future(day: Date) -> Bool { time.days_between(time.date(Clock.now()), day) > 1 }
 
 fn add(file: cli.File, scene_files: [cli.FileOrDash]) -> Text {

@@ -59,7 +59,7 @@ test "an order's own span decides when cells reopen" with scenarios {
     _ = output("add short west east")
     expect output("add short south")
       == "1 cell newly covered, 3 reopened\n2020-07-01: 2 of 5 cells covered, 3 outstanding\n"
-    expect output("add short west").starts_with("Skipped w: it's too old\n")
+    expect output("add short west").starts_with("Skipped w: it was added before\n")
   })
 }
 
@@ -260,17 +260,18 @@ fn Pass.text(self) -> Text {
   "scene {shot.name} {shot.taken} {shot.left} {shot.top}\n{shot.mask.join("\n")}\n"
 }
 
-fn Model.gaps(self) -> Set<(Int, Int)> { gaps(@area, @held.map(pass => pass.scene())) }
+fn Model.fresh(self) -> List<Pass> { @held.filter(pass => 0 <= @today - pass.day <= 2) }
 
+fn Model.gaps(self) -> Set<(Int, Int)> { gaps(@area, @fresh().map(pass => pass.scene())) }
+
+// Tries every day from the first, and stops on one that's covered, or else on the last.
 fn Model.walk_to(edit self, day: Int) {
-  while @today < day and not @gaps().is_empty() {
-    @today += 1
-    today = @today
-    @held.retain(pass => today - pass.day <= 2)
-  }
+  last = max(@today, day)
+  @today = 0
+  while @today < last and not @gaps().is_empty() { @today += 1 }
 }
 
-// Returns the lines about skipped scenes, or none if the feed is refused.
+// Returns the lines about skipped and old scenes, or none if the feed is refused.
 fn Model.add(edit self, passes: [Pass]) -> List<Text>? {
   var lines = List<Text>(), arrivals = List<Pass>()
   for pass in passes {
@@ -282,14 +283,14 @@ fn Model.add(edit self, passes: [Pass]) -> List<Text>? {
     }
   }
 
+  start = @today
+  @held.extend(arrivals)
+  @walk_to(arrivals.map(pass => Int(pass.day)).max() else 0)
   for pass in arrivals.sorted_by(pass => pass.day) {
-    @walk_to(pass.day)
     if pass.day > @today {
       lines.push("Skipped {pass.name}: the order is complete")
-    } else if @today - pass.day > 2 {
-      lines.push("Skipped {pass.name}: it's too old")
-    } else {
-      @held.push(pass)
+    } else if start - pass.day > 2 and not @gaps().is_empty() {
+      lines.push("Kept {pass.name}: it's too old to count today")
     }
   }
 
@@ -355,7 +356,7 @@ test "what the commands print agrees with a model" (shape: Shape, steps: Steps) 
       }
 
       lines = output("deliver p").lines().map(line => copy line)
-      delivered = model.held.filter(pass => lines.has("{june(pass.day)},{pass.name}"))
+      delivered = model.fresh().filter(pass => lines.has("{june(pass.day)},{pass.name}"))
       expect lines.size == 1 + delivered.size
         and Model { ..model, held: delivered }.gaps().is_empty()
       scenes = delivered.size.with_noun("scene", "scenes")

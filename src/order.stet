@@ -1,4 +1,4 @@
-// An order's life: scenes arrive, days pass, and old scenes are dropped until the rest cover it.
+// An order's life: scenes arrive and days pass, until those that are fresh on some day cover it.
 part proofs/order
 
 import time { Date, days_between }
@@ -6,30 +6,36 @@ import ./coverage { Coverage, are_all_needed, covers }
 import ./delivery
 import ./grid { Region, Scene, have_different_names }
 
-// `span` is the most days that may lie between two of its pictures. `today` is the latest day that
-// the order has been told about, and stops at the day on which it completes. From then on,
-// it holds just the scenes to deliver.
+// `span` is the most days that may lie between two of its pictures. An open order keeps every
+// scene, and `coverage` counts those that are fresh on its day. A completed order stays on the day
+// on which it completed, and keeps just the scenes to deliver.
 pub type Order {
   pub readonly span: u32,
   pub readonly today: Date?,
+  pub readonly kept: List<Scene>,
   pub readonly coverage: Coverage,
 }
   claim @coverage.region.is_well_drawn() and @coverage.region.has_ordered_cell()
-  claim every scene in @coverage.scenes { scene.is_well_drawn() }
-  claim have_different_names(@coverage.scenes)
-  claim every scene in @coverage.scenes { is_fresh(scene, @today, @span) }
-  claim if covers(@coverage.scenes, @coverage.region) {
-    are_all_needed(@coverage.scenes, @coverage.region)
-  }
+  claim every scene in @kept { scene.is_well_drawn() and has_reached(@today, scene.taken) }
+  claim have_different_names(@kept)
+  claim @coverage.scenes == fresh_on(@today, @kept, @span)
+  claim is_settled(@kept, @coverage.region, @today, @span)
   claim every method {
     if (old self).is_complete() { identical(self, old self) }
   }
 
-  // What was ordered never changes, and the day never goes back.
+  // What was ordered never changes.
   claim every method {
-    @span == old @span
-      and @coverage.region == old @coverage.region
-      and if old @today is some(day) { has_reached(@today, day) }
+    @span == old @span and @coverage.region == old @coverage.region
+  }
+
+  // An open order loses no scene, and its day doesn't go back.
+  claim every method except [withdraw] {
+    @is_complete() or every scene in old @kept { @kept.has(scene) }
+  }
+
+  claim every method {
+    if old @today is some(day) { @is_complete() or has_reached(@today, day) }
   }
 
 fn is_fresh(scene: Scene, today: Date?, span: u32) -> Bool {
@@ -40,23 +46,58 @@ pub fn has_reached(today: Date?, day: Date) -> Bool {
   today is some(now) and days_between(day, now) >= 0
 }
 
+fn has_passed(today: Date?, day: Date) -> Bool { today is some(now) and days_between(day, now) > 0 }
+
+spec fn fresh_on(today: Date?, scenes: [Scene], span: u32) -> [Scene] {
+  scenes.filter(scene => is_fresh(scene, today, span))
+}
+
+// Either the scenes are a delivery for today, or there's no day on which they cover the region.
+spec fn is_settled(scenes: [Scene], region: Region, today: Date?, span: u32) -> Bool {
+  if covers(fresh_on(today, scenes, span), region) {
+    (every scene in scenes { is_fresh(scene, today, span) }) and are_all_needed(scenes, region)
+  } else {
+    never_cover(scenes, region, span)
+  }
+}
+
+spec fn never_cover(scenes: [Scene], region: Region, span: u32) -> Bool {
+  every day: Date { not covers(fresh_on(day, scenes, span), region) }
+}
+
+spec fn do_not_cover_before(today: Date?, scenes: [Scene], region: Region, span: u32) -> Bool {
+  every day: Date {
+    if has_passed(today, day) { not covers(fresh_on(day, scenes, span), region) }
+  }
+}
+
 // What the customer is promised, whatever the rule for dropping scenes is.
 pub proof fn complete_order_is_clear_and_fits_its_span(order: Order) {
   require order.is_complete()
 
-  claim not order.coverage.scenes.is_empty()
+  claim not order.coverage.scenes.is_empty() and order.kept == order.coverage.scenes
   claim covers(order.coverage.scenes, order.coverage.region)
   claim every a in order.coverage.scenes {
     every b in order.coverage.scenes { a.taken.day_number() - b.taken.day_number() <= order.span }
   }
 }
 
+// What the desk is promised: it never has to request a pass while the order's pictures would do.
+pub proof fn open_order_has_nothing_to_deliver(order: Order, chosen: [Scene]) {
+  require not order.is_complete(), every scene in chosen { order.kept.has(scene) }
+  require every a in chosen {
+    every b in chosen { a.taken.day_number() - b.taken.day_number() <= order.span }
+  }
+
+  claim not covers(chosen, order.coverage.region)
+}
+
 pub fn Order.new(region: Region, span: u32) -> Order {
   proved require region.is_well_drawn() and region.has_ordered_cell()
   claim result.coverage.region == region and result.span == span
-  claim result.today is none and result.coverage.scenes.is_empty() and not result.is_complete()
+  claim result.today is none and result.kept.is_empty() and not result.is_complete()
 
-  Order { span, today: none, coverage: Coverage.new(region) }
+  Order { span, today: none, kept: [], coverage: Coverage.new(region) }
 }
 
 pub table RestoreError | message: Str {
@@ -66,6 +107,7 @@ pub table RestoreError | message: Str {
   repeated_name        | "it holds two scenes with the same name"
   outside_span         | "it holds a scene from outside its time span"
   redundant_scene      | "it's complete, but holds a scene that it doesn't need"
+  missed_completion    | "it's open, but holds scenes that would have completed it"
 }
 
 // Rebuilds a saved order. Fails if no order could have been in this state.
@@ -75,25 +117,49 @@ pub fn Order.restore(region: Region, span: u32, today: Date?, take scenes: List<
       and region.is_well_drawn()
       and (every scene in old scenes { scene.is_well_drawn() })
       and have_different_names(old scenes)
-      and every scene in old scenes { is_fresh(scene, today, span) }
-      and if covers(old scenes, region) { are_all_needed(old scenes, region) })
+      and (every scene in old scenes { has_reached(today, scene.taken) })
+      and is_settled(old scenes, region, today, span))
   claim if succeeds {
     result.span == span
       and result.today == today
       and result.coverage.region == region
-      and result.coverage.scenes == old scenes
+      and result.kept == old scenes
   }
 
   if not region.has_ordered_cell() { fail RestoreError.empty_region }
   if not region.is_well_drawn() { fail RestoreError.bad_region }
   if not scenes.all(scene => scene.is_well_drawn()) { fail RestoreError.bad_mask }
   if has_repeated_name(scenes) { fail RestoreError.repeated_name }
-  if not scenes.all(scene => is_fresh(scene, today, span)) { fail RestoreError.outside_span }
-  var restored = Coverage.new(region)
-  for scene in take scenes { restored.add(scene) }
+  if not scenes.all(scene => has_reached(today, scene.taken)) { fail RestoreError.outside_span }
+  restored = coverage_on(today, scenes, region, span)
+  has_aged = not scenes.all(scene => is_fresh(scene, today, span))
+  if restored.is_full() {
+    if has_aged { fail RestoreError.outside_span }
+    if not restored.needs_all() { fail RestoreError.redundant_scene }
+  } else if has_aged and ever_cover(scenes, region, span) {
+    fail RestoreError.missed_completion
+  }
 
-  if restored.is_full() and not restored.needs_all() { fail RestoreError.redundant_scene }
-  Order { span, today, coverage: restored }
+  Order { span, today, kept: scenes, coverage: restored }
+}
+
+fn coverage_on(today: Date?, scenes: [Scene], region: Region, span: u32) -> Coverage {
+  claim result.region == region and result.scenes == fresh_on(today, scenes, span)
+
+  var counted = Coverage.new(region)
+  for scene in scenes {
+    if is_fresh(scene, today, span) { counted.add(scene) }
+  }
+
+  counted
+}
+
+fn ever_cover(scenes: [Scene], region: Region, span: u32) -> Bool {
+  claim result == not never_cover(scenes, region, span)
+
+  var counted = Coverage.new(region)
+  _ = count_until_covered(edit counted, none, scenes.sorted_by(scene => scene.taken), span)
+  counted.is_full()
 }
 
 fn has_repeated_name(scenes: [Scene]) -> Bool {
@@ -112,9 +178,10 @@ fn has_repeated_name(scenes: [Scene]) -> Bool {
 
 pub fn Order.is_complete(self) -> Bool { @coverage.is_full() }
 
-// Moves an open order on to a later day, and drops the scenes that are too old by then.
+// Moves an open order on to a later day, and stops counting the scenes that are too old by then.
 pub fn Order.advance(edit self, day: Date) {
-  claim @span == old @span and @coverage.region == old @coverage.region
+  claim @span == old @span and @coverage.region == old @coverage.region and @kept == old @kept
+  claim @is_complete() == (old self).is_complete()
   claim if has_reached(old @today, day) or (old self).is_complete() {
     identical(self, old self)
   } else {
@@ -139,110 +206,89 @@ pub table WithdrawError | message: Str {
 
 // Takes back a scene that was added by mistake, or whose cloud mask was wrong.
 pub fn Order.withdraw(edit self, name: Str) {
-  claim succeeds
-    == (not (old self).is_complete() and (old @coverage.scenes).any(scene => scene.name == name))
+  claim succeeds == (not (old self).is_complete() and (old @kept).any(scene => scene.name == name))
   claim if fails { identical(self, old self) }
   claim if succeeds {
-    @coverage.scenes == (old @coverage.scenes).filter(scene => scene.name != name)
-      and @coverage.scenes.size == (old @coverage.scenes).size - 1
+    @kept == (old @kept).filter(scene => scene.name != name) and @kept.size == (old @kept).size - 1
   }
 
   claim @span == old @span and @today == old @today and @coverage.region == old @coverage.region
 
   if @is_complete() { fail WithdrawError.complete }
-  if not @coverage.scenes.any(scene => scene.name == name) { fail WithdrawError.not_held }
+  if not @kept.any(scene => scene.name == name) { fail WithdrawError.not_held }
+  @kept.retain(scene => scene.name != name)
   @coverage.retain(scene => scene.name != name)
 }
 
 // Two different scenes have this name.
 pub data Conflict { name: Text }
 
-pub type SkipReason = repeated | too_old | not_needed
-pub data Skipped { name: Text, reason: SkipReason }
+// A scene that's too old is kept all the same. The others are skipped.
+pub type UnusedReason = repeated | too_old | not_needed
+pub data Unused { name: Text, reason: UnusedReason }
 
-// Takes in scenes a day at a time, so that the order completes on the first day that it can, even
-// if several days arrive together. Returns the scenes that it had no use for.
-pub fn Order.feed(edit self, scenes: [Scene]) -> List<Skipped> {
+// Takes in scenes, and completes the order on the first day that it can, past or present. Returns
+// the scenes that it had no use for.
+pub fn Order.feed(edit self, scenes: [Scene]) -> List<Unused> {
   require every scene in scenes { scene.is_well_drawn() }
-  claim fails == (not (old self).is_complete() and has_conflict(old @coverage.scenes, scenes))
+  claim fails == (not (old self).is_complete() and has_conflict(old @kept, scenes))
   claim if fails { identical(self, old self) }
   claim @span == old @span and @coverage.region == old @coverage.region
-  claim every held in @coverage.scenes { (old @coverage.scenes).has(held) or scenes.has(held) }
+  claim every held in @kept { (old @kept).has(held) or scenes.has(held) }
 
-  // The day only moves to one on which a scene was taken.
-  claim @today == old @today or any scene in scenes { @today == scene.taken }
-
-  // It passes no day on which the order could have completed.
-  claim missed_no_day(old self, scenes, @today)
-
-  // An open order has lost no scene that's still fresh.
+  // An open order has kept every scene, and its day only moves to one on which a new one was taken.
   claim if succeeds and not @is_complete() {
-    keeps_fresh(@coverage.scenes, old @coverage.scenes + scenes, @today, @span)
+    (every scene in old @kept + scenes { @kept.has(scene) })
+      and (@today == old @today or any scene in scenes { @today == scene.taken })
   }
 
-  if @is_complete() { return skip_all(scenes, :not_needed) }
-  var (arrivals, skipped) = without_repeats(@coverage.scenes, scenes)
+  // It's on no later day than the first on which it could have completed.
+  claim if succeeds and not (old self).is_complete() {
+    do_not_cover_before(@today, old @kept + scenes, @coverage.region, @span)
+  }
+
+  if @is_complete() { return unused(scenes, :not_needed) }
+  var (arrivals, repeats) = without_repeats(@kept, scenes)
   arrivals.sort_by(scene => scene.taken)
-  spec start = old self
-  spec before = @coverage.scenes
-  for at, scene in arrivals {
-    invariant have_different_names(@coverage.scenes)
-    invariant every held in @coverage.scenes { is_fresh(held, @today, @span) }
-    invariant keeps_fresh(@coverage.scenes, before, @today, @span)
-    invariant keeps_fresh(@coverage.scenes, arrivals[..at], @today, @span)
-    invariant every held in @coverage.scenes { before.has(held) or arrivals[..at].has(held) }
-
-    // The day only moves on from one that left a gap, and only as far as the next scene.
-    invariant missed_no_day(start, scenes, @today)
-
-    prove every held in @coverage.scenes { held.name != scene.name }
-
-    if not has_reached(@today, scene.taken) {
-      if @coverage.is_full() {  // It completed on an earlier day.
-        skipped.append(skip_all(arrivals[at..], :not_needed))
-        break
-      }
-
-      proof cannot_complete_before(scene.taken, start, scenes, @coverage.scenes, @today)
-      drop_too_old(edit @coverage, scene.taken, @span)
-      @today = scene.taken
-    }
-
-    if is_fresh(scene, @today, @span) {
-      prove every held in @coverage.scenes { held.name != scene.name }
-      @coverage.add(scene)
-    } else {
-      skipped.push(Skipped { name: scene.name, reason: :too_old })
-    }
+  start = @today
+  @kept.extend(arrivals)
+  if arrivals.any(scene => has_passed(start, scene.taken)) {
+    // A late scene may complete the order on a past day, so go through its days again.
+    @kept.sort_by(scene => scene.taken)
+    @coverage = Coverage.new(copy @coverage.region)
+    @today = count_until_covered(edit @coverage, none, @kept, @span)
+  } else {
+    @today = count_until_covered(edit @coverage, start, arrivals, @span)
   }
 
-  if @coverage.is_full() { delivery.narrow(edit @coverage) }
-  skipped
+  if @coverage.is_full() {
+    delivery.narrow(edit @coverage)
+    @kept = @coverage.scenes
+    later = arrivals.filter(scene => not has_reached(@today, scene.taken))
+    return repeats + unused(later, :not_needed)
+  }
+
+  if start is some(day) { @advance(day) }  // It may have been moved on past its newest scene.
+  aged =
+    arrivals.filter(scene => has_passed(start, scene.taken) and not is_fresh(scene, start, @span))
+  repeats + unused(aged, :too_old)
 }
 
-// On no day from the order's own until just before `today` do the fresh ones among its scenes and
-// the offered scenes cover its region.
-spec fn missed_no_day(start: Order, offered: [Scene], today: Date?) -> Bool {
-  every day: Date {
-    if has_passed(today, day) and not has_passed(start.today, day) {
-      not covers(fresh_on(day, start.coverage.scenes + offered, start.span), start.coverage.region)
+// Moves a coverage on from the day `start`, by counting the scenes in and out a day at a time.
+// Stops on the first day that it's full, or else on the last scene's day, and returns that day.
+fn count_until_covered(edit counted: Coverage, start: Date?, scenes: [Scene], span: u32) -> Date? {
+  var today = start
+  for scene in scenes {
+    if not has_reached(today, scene.taken) {
+      if counted.is_full() { break }
+      drop_too_old(edit counted, scene.taken, span)
+      today = scene.taken
     }
+
+    counted.add(scene)
   }
-}
 
-spec fn has_passed(today: Date?, day: Date) -> Bool {
-  today is some(now) and days_between(day, now) > 0
-}
-
-spec fn fresh_on(day: Date, scenes: [Scene], span: u32) -> [Scene] {
-  scenes.filter(scene => 0 <= days_between(scene.taken, day) <= span)
-}
-
-// Each of the scenes has been taken by today, and is held if it's still fresh.
-spec fn keeps_fresh(held: [Scene], scenes: [Scene], today: Date?, span: u32) -> Bool {
-  every scene in scenes {
-    has_reached(today, scene.taken) and if is_fresh(scene, today, span) { held.has(scene) }
-  }
+  today
 }
 
 // An offered scene has the name of a different one, which is held or offered too.
@@ -254,7 +300,7 @@ spec fn has_conflict(held: [Scene], offered: [Scene]) -> Bool {
 }
 
 // Splits the offered scenes into the new ones and those that repeat a held or an earlier one.
-fn without_repeats(held: [Scene], offered: [Scene]) -> (List<Scene>, List<Skipped>) {
+fn without_repeats(held: [Scene], offered: [Scene]) -> (List<Scene>, List<Unused>) {
   proved require have_different_names(held)
   claim fails == has_conflict(held, offered)
   claim if succeeds { have_different_names(result.0) }
@@ -272,7 +318,7 @@ fn without_repeats(held: [Scene], offered: [Scene]) -> (List<Scene>, List<Skippe
     every scene in offered { held.has(scene) or result.0.has(scene) }
   }
 
-  var known = Map<Str, read Scene>(), arrivals = List<Scene>(), repeats = List<Skipped>()
+  var known = Map<Str, read Scene>(), arrivals = List<Scene>(), repeats = List<Unused>()
   for at, scene in held {
     invariant every name, seen in known { seen.name == name and held.has(seen) }
     invariant every earlier in held[..at] {
@@ -297,7 +343,7 @@ fn without_repeats(held: [Scene], offered: [Scene]) -> (List<Scene>, List<Skippe
 
     if known.get(scene.name) is some(namesake) {
       if namesake != scene { fail Conflict { name: scene.name } }
-      repeats.push(Skipped { name: scene.name, reason: :repeated })
+      repeats.push(Unused { name: scene.name, reason: :repeated })
     } else {
       known[scene.name] = scene
       arrivals.push(scene)
@@ -307,6 +353,6 @@ fn without_repeats(held: [Scene], offered: [Scene]) -> (List<Scene>, List<Skippe
   (arrivals, repeats)
 }
 
-fn skip_all(scenes: [Scene], reason: SkipReason) -> List<Skipped> {
-  scenes.map(scene => Skipped { name: scene.name, reason })
+fn unused(scenes: [Scene], reason: UnusedReason) -> List<Unused> {
+  scenes.map(scene => Unused { name: scene.name, reason })
 }

@@ -34,7 +34,7 @@ test "an unsorted backlog completes on the first day that it can" {
   var order = fed("##", [])
   skipped = order.feed([scene("c", 90, "xx"), scene("b", 5, "xo"), scene("a", 1, "ox")])
   expect order.is_complete() and order.today == june(5) and order.names() == "a b"
-  expect skipped == [Skipped { name: "c", reason: :not_needed }]
+  expect skipped == [Unused { name: "c", reason: :not_needed }]
 }
 
 test "every scene from after the day of completion is reported as skipped" {
@@ -52,22 +52,36 @@ test "the delivery is chosen from all of the last day's scenes" {
 
 test "a late scene counts while it's fresh" {
   var order = fed("##", [scene("a", 40, "ox")])
-  expect order.feed([scene("b", 9, "xo")]) == [Skipped { name: "b", reason: :too_old }]
+  expect order.feed([scene("b", 9, "xo")]) == [Unused { name: "b", reason: :too_old }]
   expect not order.is_complete()
   expect order.feed([scene("c", 10, "xo")]).is_empty()
   expect order.is_complete() and order.today == june(40)
 }
 
+test "a late scene completes the order on the earliest day, which may be another scene's" {
+  var order = fed("###", [scene("a", 1, "oxx"), scene("c", 5, "xxo"), scene("d", 7, "oxo")])
+  order.advance(june(90))
+  expect order.feed([scene("b", 3, "xox"), scene("stale", -90, "xxx")]).is_empty()
+  expect order.today == june(5) and order.names() == "a b c" and order.kept.size == 3
+}
+
+test "a late scene that doesn't complete the order leaves its day and its cover alone" {
+  var order = fed("###", [scene("a", 1, "oxx"), scene("c", 20, "xxo")])
+  order.advance(june(40))
+  expect order.feed([scene("b", 2, "oxo")]) == [Unused { name: "b", reason: :too_old }]
+  expect order.today == june(40) and order.names() == "c" and order.kept.size == 3
+}
+
 test "a completed order outlasts its pictures" {
   var order = fed("#", [scene("a", 1, "o")])
   order.advance(june(100_000))
-  expect order.feed([scene("a", 100_000, "x")]) == [Skipped { name: "a", reason: :not_needed }]
+  expect order.feed([scene("a", 100_000, "x")]) == [Unused { name: "a", reason: :not_needed }]
   expect order.is_complete() and order.today == june(1) and order.names() == "a"
 }
 
 test "a scene that's fed twice counts once" {
   var order = fed("##", [scene("a", 1, "ox"), scene("a", 1, "ox")])
-  expect order.feed([scene("a", 1, "ox")]) == [Skipped { name: "a", reason: :repeated }]
+  expect order.feed([scene("a", 1, "ox")]) == [Unused { name: "a", reason: :repeated }]
   expect order.names() == "a"
 }
 
@@ -78,11 +92,24 @@ test "a different scene with the same name refuses the whole feed" {
   expect order.names() == "a" and order.today == june(1)
 }
 
-test "a name is free again once its scene is dropped or withdrawn" {
+test "an old scene holds its name until it's withdrawn" {
   var order = fed("##", [scene("a", 1, "ox")])
-  if each(true, false) { order.advance(june(32)) } else { order.withdraw("a") }
+  if each(true, false) {
+    order.advance(june(32))
+    expect order.feed([scene("a", 1, "ox")]) == [Unused { name: "a", reason: :repeated }]
+    expect order.feed([scene("a", 32, "xo")]) fails Conflict { name: "a" }
+  }
+
+  order.withdraw("a")
   expect order.feed([scene("a", 32, "xo")]).is_empty()
-  expect order.coverage.scenes == [scene("a", 32, "xo")]
+  expect order.kept == [scene("a", 32, "xo")] and order.coverage.scenes == order.kept
+}
+
+test "a withdrawn scene can't complete the order on a past day" {
+  var order = fed("##", [scene("a", 1, "ox"), scene("z", 60, "xx")])
+  order.withdraw("a")
+  _ = order.feed([scene("b", 2, "xo")])
+  expect not order.is_complete()
 }
 
 type Day = Int where 1 <= it <= 12
@@ -98,8 +125,11 @@ fn Model.recent(self) -> List<Scene> {
 
 fn Model.is_done(self) -> Bool { gaps(@area, @recent()).is_empty() }
 
+// Tries every day from the first, and stops on one that's covered, or else on the last.
 fn Model.walk_to(edit self, day: Int) {
-  while @today < day and not @is_done() { @today += 1 }
+  last = max(@today, day)
+  @today = 0
+  while @today < last and not @is_done() { @today += 1 }
 }
 
 test "agrees with a model that keeps all history" (
@@ -114,13 +144,14 @@ test "agrees with a model that keeps all history" (
         order.advance(june(day))
         model.walk_to(day)
       }
-      :withdraw(day) => if model.recent().first_where(shot => shot.taken == june(day))
-          is some(wrong) {
+      :withdraw(day) => if model.history.first_where(((taken, _)) => taken == day)
+          is some((_, wrong)) {
         if model.is_done() {
           expect order.withdraw(wrong.name) fails :complete
         } else {
           order.withdraw(wrong.name)
-          model.history.retain(((_, shot)) => shot != wrong)
+          name = copy wrong.name
+          model.history.retain(((_, shot)) => shot.name != name)
         }
       }
       :pass(pictures) => {
@@ -139,6 +170,10 @@ test "agrees with a model that keeps all history" (
     expect (order.today else june(0)) == june(model.today)
     expect gaps(model.area, order.coverage.scenes) == gaps(model.area, model.recent())
     expect order.coverage.scenes.all(held => model.recent().has(held))
+    if not model.is_done() {
+      expect order.kept.sorted_by(shot => shot.name)
+        == model.history.map(((_, shot)) => shot).sorted_by(shot => shot.name)
+    }
   }
 }
 

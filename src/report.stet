@@ -1,7 +1,7 @@
 // What the commands print.
 import time { Date }
 import ./coverage { CellState }
-import ./order { Order, SkipReason, Skipped }
+import ./order { Order, Unused }
 import ./strips { Strip, Width }
 
 pub fn summary(of: Order) -> Text {
@@ -106,14 +106,16 @@ pub fn delivery(of: Order) -> Text? {
   csv
 }
 
-table explanation(reason: SkipReason) -> Str {
-  :repeated   => "it was added before"
-  :too_old    => "it's too old"
-  :not_needed => "the order is complete"
+fn explanation(scene: Unused) -> Text {
+  match scene.reason {
+    :repeated => "Skipped {scene.name}: it was added before\n"
+    :too_old => "Kept {scene.name}: it's too old to count today\n"
+    :not_needed => "Skipped {scene.name}: the order is complete\n"
+  }
 }
 
 // Describes what a command did to an order whose cells were in the states `before`.
-pub fn change(before: [List<CellState>], after: Order, skipped: [Skipped]) -> Text {
+pub fn change(before: [List<CellState>], after: Order, unused: [Unused]) -> Text {
   var gained = 0, reopened = 0
   for row, line in after.coverage.states() {
     for column, state in line {
@@ -122,7 +124,7 @@ pub fn change(before: [List<CellState>], after: Order, skipped: [Skipped]) -> Te
     }
   }
 
-  skipped.map(scene => "Skipped {scene.name}: {explanation(scene.reason)}\n").join("")
+  unused.map(explanation).join("")
     + "{cells(gained)} newly covered, {reopened} reopened\n"
     + summary(after)
     + (delivery(after) else "")

@@ -15,7 +15,7 @@ pub fn encode(saving: Order) -> Text {
     span: saving.span,
     today: saving.today,
     region: saving.coverage.region,
-    scenes: saving.coverage.scenes,
+    scenes: saving.kept,
   })
 }
 
@@ -31,6 +31,7 @@ pub fn decode(contents: [u8]) -> Order {
 pub proof fn reads_back(saving: Order) {
   claim decode(encode(saving)).span == saving.span
   claim decode(encode(saving)).today == saving.today
+  claim decode(encode(saving)).kept == saving.kept
   claim decode(encode(saving)).coverage.region == saving.coverage.region
   claim decode(encode(saving)).coverage.scenes == saving.coverage.scenes
 }

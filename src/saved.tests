@@ -9,13 +9,9 @@ test "a file from the first release is read" {
   expect loaded.coverage.region == region("##") and loaded.coverage.scenes == [scene("a", 1, "ox")]
 }
 
-test "a file that's cut short, or whose scene is too old or too new, is refused" {
-  contents = each(
-    "",
-    first_release.first_bytes(80),
-    first_release.replace("2026-06-01", "2026-05-03"),
-    first_release.replace("2026-06-01", "2026-06-04"),
-  )
+test "a file that's cut short, or whose scene is too new, is refused" {
+  contents =
+    each("", first_release.first_bytes(80), first_release.replace("2026-06-01", "2026-06-04"))
   expect decode(contents) fails Unreadable { .. }
 }
 
@@ -29,6 +25,26 @@ test "a file whose region has no ordered cell is refused" {
 // The file of an order for the region `##` that holds these scenes, on the day June 3.
 fn file_with(scenes: [Scene]) -> Text {
   json.encode(SavedOrder { span: 30, today: june(3), region: region("##"), scenes })
+}
+
+test "an old scene is read from an open order's file, but refused in a completed one's" {
+  aged = scene("a", -28, "ox")
+  loaded = decode(file_with([aged, scene("b", 3, "xo")]))
+  expect loaded.kept.has(aged) and loaded.coverage.scenes == [scene("b", 3, "xo")]
+  expect decode(file_with([aged, scene("b", 3, "oo")])) fails Unreadable {
+    reason: "it holds a scene from outside its time span",
+  }
+}
+
+test "an open order's file is refused if its scenes cover it on a past day" {
+  expect decode(file_with([scene("b", 2, "xo"), scene("a", -28, "ox")])) fails Unreadable {
+    reason: "it's open, but holds scenes that would have completed it",
+  }
+}
+
+test "an order that an earlier release completed after its newest scene stays as it was" {
+  contents = file_with([scene("b", 2, "xo"), scene("a", 1, "ox")])
+  expect decode(contents).is_complete() and encode(decode(contents)) == contents
 }
 
 test "a file that holds two scenes with one name is refused" {
@@ -66,5 +82,6 @@ test "a redundant scene is refused in a completed order's file, but not in an op
 test "an order reads back as it was saved" (shape: Shape, span: u32, pictures: List<Picture>) {
   var saving = Order.new(region(shape.drawing), span)
   _ = saving.feed(scenes_of(pictures))
+  if each(false, true) { saving.advance(june(40)) }
   expect decode(encode(saving)) == saving
 }
