@@ -139,6 +139,22 @@ test "an old scene is kept, holds its name, and can still be delivered" with sce
   })
 }
 
+test "a mistyped date is undone by withdrawing its scene and rewinding" with scenarios {
+  with_order(() => {
+    write_file("o", forest)
+    expect output("add o -", "scene typo 2026-09-02 2 0\nox\n")
+      == "1 cell newly covered, 2 reopened\n2026-09-02: 1 of 4 cells covered, 3 outstanding\n"
+    message = "can't rewind to 2026-06-02: scene typo is dated 2026-09-02"
+    expect_failure("rewind o 2026-06-02", 1, message)
+    expect output("withdraw o typo")
+      == "0 cells newly covered, 1 reopened\n2026-09-02: 0 of 4 cells covered, 4 outstanding\n"
+    expect output("rewind o 2026-06-02")
+      == "2 cells newly covered, 0 reopened\n2026-06-02: 2 of 4 cells covered, 2 outstanding\n"
+    expect output("add o -", "scene typo 2026-06-02 2 0\nox\n")
+      == "1 cell newly covered, 0 reopened\n2026-06-02: 3 of 4 cells covered, 1 outstanding\n"
+  })
+}
+
 test "a bad scene refuses the whole feed" with scenarios {
   with_order(() => {
     _ = output("add o west")
