@@ -381,3 +381,33 @@ test "what the commands print agrees with a model" (shape: Shape, steps: Steps) 
     }
   })
 }
+
+test "a date that's too late is undone without a trace" (
+  shape: Shape,
+  passes: Passes,
+  today: Day,
+  days_late: Day,
+  picture: Picture,
+) with scenarios {
+  is_scene = each(false, true)
+  with_order(() => {
+    _ = output("new p - --days 2", shape.drawing.replace(" ", "\n"))
+    for at, pass in passes {
+      _ = output("add p -", Pass { ..pass, name: Name.all[at], day: min(pass.day, today) }.text())
+    }
+
+    if output("advance p {june(today)}").contains("complete") { return }
+    (file, status) = (read_file("p"), output("status p"))
+    wrong = june(today + days_late)
+    if is_scene {
+      mask = picture.scene("typo", 1).mask.join("\n")
+      if output("add p -", "scene typo {wrong} 0 0\n{mask}").contains("complete") { return }
+      _ = output("withdraw p typo")
+    } else {
+      _ = output("advance p {wrong}")
+    }
+
+    expect output("rewind p {june(today)}").ends_with(status)
+    expect read_file("p") == file
+  })
+}
