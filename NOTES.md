@@ -3,8 +3,6 @@
 ## Open questions about the spec
 - **Does "within thirty days" include the thirtieth?** We assume so: pictures from June 1 and July 1
   fit together. An order made with `--days 29` has the stricter reading.
-- **Should a wrong date be undoable?** Today it isn't. Withdrawing a scene of June 2 that was typed
-  as September 2 doesn't move the day back.
 - **How small is "a small set of scenes"?** We take it to mean that none of them can be left out. It
   isn't always the smallest possible set, which can take far too long to find.
 - **Should the order's file have a checksum?** It has none, so an `x` that's turned into an `o` there
@@ -25,7 +23,7 @@
 6. Every outstanding cell is in exactly one strip, and no strip is wider than was asked for.
 7. A command changes the saved order completely or not at all, even if it's killed or another runs
    beside it.
-8. An order's region and span never change, and only completion moves its day back.
+8. An order's region and span never change, and only `rewind` and completion move its day back.
 9. An order has an ordered cell, and the scenes that it holds have different names.
 10. The delivery names exactly the completed order's scenes.
 11. Every strip has a gap, and the strips' `outstanding` column adds up to the count in `status`.
@@ -36,7 +34,8 @@
 ## Other rules that a user would notice
 - An order's day comes from its commands, and not from the calendar. An earlier date for `advance` or
   `strips --on` changes nothing.
-- `add` and `advance` refuse a date after tomorrow in UTC. `strips --on` takes any date.
+- `add` and `advance` refuse a date after tomorrow in UTC. `rewind` and `strips --on` take any date.
+- `rewind` is refused on a completed order even for a date that isn't before its day.
 - The scenes of a feed that are dated after the day of completion are each reported as skipped. Kept
   scenes that aren't delivered go without a line.
 - A scene that repeats a kept one is skipped with a line that says so.

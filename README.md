@@ -60,6 +60,11 @@ ones alone. An `add` completes the order if the kept and the new scenes cover it
 present. The earliest such day becomes the order's day, and the delivery is chosen from the scenes
 that were fresh then. A completed order keeps only its delivery.
 
+To undo a date that was too late, `withdraw` the scene that had it, if any, and `rewind` the order.
+The scenes that are fresh on that day count again. It's refused if the order is complete, or keeps a
+scene dated after that day, and then it names the newest one. A date that isn't before the order's
+day changes nothing, and nor does any date if the order has no day yet.
+
 ## Commands
 
 | Command | What it does |
@@ -67,6 +72,7 @@ that were fresh then. A completed order keeps only its delivery.
 | `new ORDER REGION [--days 30]` | Starts an order in a new file. |
 | `add ORDER SCENES...` | Feeds in scenes, and completes the order or moves it on to the newest one's day. |
 | `advance ORDER DATE` | Moves the order on to a day that had no pass. |
+| `rewind ORDER DATE` | Sets an open order's day back, after a wrong date. |
 | `withdraw ORDER SCENE` | Takes a scene out of an open order, however old, so that a corrected one can be added. |
 | `status ORDER`, `map ORDER` | Count or draw the covered (`o`) and outstanding (`#`) cells. |
 | `strips ORDER [--width 10] [--bridge 0] [--on DATE]` | Lists north-south strips to request, as CSV. `--bridge` runs a strip on through that many rows with no gap. `--on` includes what will have reopened by then, and saves nothing. |

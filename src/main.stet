@@ -4,7 +4,7 @@ import io
 import system
 import time { Date }
 import ./grid { Scene }
-import ./order { Conflict, Order, Unused, WithdrawError }
+import ./order { Conflict, Order, RewindError, Unused, WithdrawError }
 import ./parse
 import ./report
 import ./saved
@@ -15,6 +15,7 @@ type Command =
   | new(order: cli.File, region: cli.FileOrDash, New)  // start an order for a region
   | add(order: cli.File, scenes: SceneFiles)  // feed in scenes and their cloud masks
   | advance(order: cli.File, date: Date)  // move on to a day that had no pass
+  | rewind(order: cli.File, date: Date)  // go back to an earlier day, after a wrong date
   | withdraw(order: cli.File, scene: Text)  // take back a scene that was wrong
   | status(order: cli.File)  // count the covered and outstanding cells
   | map(order: cli.File)  // draw the covered (o) and outstanding (#) cells
@@ -51,8 +52,14 @@ fn create(file: cli.File, created: Order) {
 
 // Applies `step` while other runs wait, saves the result, and describes it.
 fn change<E>(file: cli.File, step: pure fn(edit Order) -> List<Unused> fails E) -> Text {
-  // Whatever the step is, what's saved is the order that was read, or a later state of it.
+  // Whatever the step is, what's saved is the order that was read, or one that it may become.
   claim before saved.encode(now) { last decode returned was and may_become(was, now) }
+
+  // Its day only goes back if it completes or is rewound.
+  claim before saved.encode(now) {
+    Order.rewind called
+      or (last decode returned was and (now.is_complete() or is_no_earlier(was, now)))
+  }
 
   var description = ""
   io.update(file.path(), contents => {
@@ -69,8 +76,11 @@ fn change<E>(file: cli.File, step: pure fn(edit Order) -> List<Unused> fails E) 
 spec fn may_become(was: Order, now: Order) -> Bool {
   now.span == was.span
     and now.coverage.region == was.coverage.region
-    and (if was.today is some(day) { now.is_complete() or order.has_reached(now.today, day) })
     and if was.is_complete() { identical(now, was) }
+}
+
+spec fn is_no_earlier(was: Order, now: Order) -> Bool {
+  if was.today is some(day) { order.has_reached(now.today, day) }
 }
 
 fn load(file: cli.File) -> Order { decode(file, io.read(file.path())) }
@@ -113,6 +123,20 @@ fn advance(file: cli.File, day: Date) -> Text {
   })
 }
 
+fn rewind(file: cli.File, day: Date) -> Text {
+  change(file, (edit current) => {
+    current.rewind(day)
+    []
+  }) catch RewindError(reason) {
+    why: Text = match reason {
+      :complete => "the order is complete"
+      :later_scene(scene) => "scene {scene.name} is dated {scene.taken}"
+    }
+
+    fail Refused { message: "can't rewind to {day}: {why}" }
+  }
+}
+
 fn withdraw(file: cli.File, name: Str) -> Text {
   change(file, (edit current) => {
     current.withdraw(name)
@@ -128,6 +152,8 @@ fn run(command: Command) -> Text {
     create never called and change never called
   }
 
+  claim if command is not :rewind(_, _) { Order.rewind never called }
+
   match command {
     :new(file, region_file, options) => {
       created = Order.new(read_input(region_file, parse.region), options.days)
@@ -136,6 +162,7 @@ fn run(command: Command) -> Text {
     }
     :add(file, scene_files) => add(file, scene_files)
     :advance(file, day) => advance(file, day)
+    :rewind(file, day) => rewind(file, day)
     :withdraw(file, name) => withdraw(file, name)
     :status(file) => report.summary(load(file))
     :map(file) => report.map(load(file))

@@ -155,6 +155,41 @@ test "a mistyped date is undone by withdrawing its scene and rewinding" with sce
   })
 }
 
+test "rewinding undoes a wrong advance, and never moves an order on" with scenarios {
+  with_order(() => {
+    unchanged = "0 cells newly covered, 0 reopened\n"
+    expect output("rewind o 2020-06-01")
+      == "{unchanged}No scenes yet: 0 of 5 cells covered, 5 outstanding\n"
+
+    _ = output("add o west east")
+    _ = output("advance o 2020-09-01")
+    july = "2020-07-02: 1 of 5 cells covered, 4 outstanding\n"
+    expect output("rewind o 2020-07-02") == "1 cell newly covered, 0 reopened\n{july}"
+    for day in ["2020-07-02", "2020-07-03", "2999-01-01"] {
+      expect output("rewind o {day}") == "{unchanged}{july}"
+    }
+
+    expect output("rewind o 2020-06-20")
+      == "3 cells newly covered, 0 reopened\n2020-06-20: 4 of 5 cells covered, 1 outstanding\n"
+  })
+}
+
+test "an order isn't rewound past its newest scene, or once it's complete" with scenarios {
+  with_order(() => {
+    _ = output("add o east")
+    _ = output("add o west")
+    _ = output("advance o 2020-09-01")
+    for day in ["2020-05-01", "2020-06-19"] {
+      expect_failure("rewind o {day}", 1, "can't rewind to {day}: scene e is dated 2020-06-20")
+    }
+
+    expect output("add o south").contains("2020-07-01: complete")
+    for day in ["2020-06-30", "2020-07-01", "2020-07-02"] {
+      expect_failure("rewind o {day}", 1, "can't rewind to {day}: the order is complete")
+    }
+  })
+}
+
 test "a bad scene refuses the whole feed" with scenarios {
   with_order(() => {
     _ = output("add o west")
@@ -231,6 +266,7 @@ table Concurrent | arguments: Str {
   add_west       | "add o west"
   add_rest       | "add o east south"
   advance        | "advance o 2020-07-02"
+  rewind         | "rewind o 2020-06-01"
   withdraw       | "withdraw o w"
   withdraw_held  | "withdraw o c"
   read           | "status o"
@@ -258,12 +294,20 @@ test "whatever fails, a scene is withdrawn or still held" with scenarios {
   })
 }
 
+test "whatever fails, an order is rewound or still on its day" with scenarios {
+  with_order(() => {
+    _ = output("add o west")
+    _ = output("advance o 2020-09-01")
+    check_all_or_nothing("rewind o 2020-06-02")
+  })
+}
+
 // With so few names and days, scenes often clash, repeat and age out.
 type Name = a | b | c | d | e
 type Day = Int where 1 <= it <= 6
 data Pass { name: Name, day: Day, picture: Picture }
 type Passes = List<Pass> where it.size <= 3
-type Step = add(Passes) | add_again | advance(Day) | withdraw(Name)
+type Step = add(Passes) | add_again | advance(Day) | rewind(Day) | withdraw(Name)
 type Steps = List<Step> where it.size <= 8
 
 // An order with a span of two days, as README.md and NOTES.md describe it. Its day starts at 0.
@@ -325,7 +369,7 @@ fn take_step(edit model: Model, step: Step) {
   passes: List<Pass> = match step {
     :add(offered) => offered
     :add_again => model.held
-    :advance(_) | :withdraw(_) => []
+    :advance(_) | :rewind(_) | :withdraw(_) => []
   }
 
   (command, skipped): (Text, List<Text>?) = match step {
@@ -333,6 +377,11 @@ fn take_step(edit model: Model, step: Step) {
     :advance(day) => {
       model.walk_to(day)
       ("advance p {june(day)}", some([]))
+    }
+    :rewind(day) => {
+      is_allowed = model.held.all(pass => pass.day <= day)
+      if is_allowed { model.today = min(model.today, day) }
+      ("rewind p {june(day)}", if is_allowed { some([]) } else { none })
     }
     :withdraw(name) => {
       is_held = model.held.any(pass => pass.name == name)

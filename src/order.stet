@@ -29,12 +29,13 @@ pub type Order {
     @span == old @span and @coverage.region == old @coverage.region
   }
 
-  // An open order loses no scene, and its day doesn't go back.
+  // Only withdrawing or completion takes a scene out.
   claim every method except [withdraw] {
     @is_complete() or every scene in old @kept { @kept.has(scene) }
   }
 
-  claim every method {
+  // Only rewinding or completion moves the day back.
+  claim every method except [rewind] {
     if old @today is some(day) { @is_complete() or has_reached(@today, day) }
   }
 
@@ -197,6 +198,31 @@ pub fn Order.advance(edit self, day: Date) {
 
 fn drop_too_old(edit held: Coverage, day: Date, span: u32) {
   held.retain(scene => days_between(scene.taken, day) <= span)
+}
+
+// `later_scene` holds the newest of the kept scenes.
+pub type RewindError = complete | later_scene(Scene)
+
+// Moves an open order back to an earlier day, on which the scenes that are fresh count again.
+pub fn Order.rewind(edit self, day: Date) {
+  claim fails
+    == ((old self).is_complete() or any scene in old @kept { not has_reached(day, scene.taken) })
+  claim @span == old @span and @coverage.region == old @coverage.region and @kept == old @kept
+  claim @is_complete() == (old self).is_complete()
+  claim if succeeds and has_passed(old @today, day) {
+    @today == day
+  } else {
+    identical(self, old self)
+  }
+
+  if @is_complete() { fail RewindError.complete }
+  if not has_passed(@today, day) { return }
+  if @kept.max_by(scene => scene.taken) is some(newest) and not has_reached(day, newest.taken) {
+    fail RewindError.later_scene(newest)
+  }
+
+  @coverage = coverage_on(day, @kept, copy @coverage.region, @span)
+  @today = day
 }
 
 pub table WithdrawError | message: Str {

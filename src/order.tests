@@ -114,7 +114,7 @@ test "a withdrawn scene can't complete the order on a past day" {
 
 type Day = Int where 1 <= it <= 12
 type ShortSpan = u32 where it <= 5
-type Event = pass(List<(Day, Picture)>) | wait(Day) | withdraw(Day)
+type Event = pass(List<(Day, Picture)>) | wait(Day) | rewind(Day) | withdraw(Day)
 
 // The model forgets nothing. It keeps every scene, and picks out the recent ones when asked.
 type Model { area: Region, span: Int, today: Int = 0, history: List<(Int, Scene)> = [] }
@@ -143,6 +143,14 @@ test "agrees with a model that keeps all history" (
       :wait(day) => {
         order.advance(june(day))
         model.walk_to(day)
+      }
+      :rewind(day) => if model.is_done() {
+        expect order.rewind(june(day)) fails :complete
+      } else if model.history.map(((taken, _)) => taken).max() is some(newest) and newest > day {
+        expect order.rewind(june(day)) fails :later_scene(named) and named.taken == june(newest)
+      } else {
+        order.rewind(june(day))
+        model.today = min(model.today, day)
       }
       :withdraw(day) => if model.history.first_where(((taken, _)) => taken == day)
           is some((_, wrong)) {
