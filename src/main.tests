@@ -223,6 +223,18 @@ test "a mask whose header is commented out doesn't join the scene above" with sc
   })
 }
 
+test "a comment doesn't hide the lines after a bare carriage return" with scenarios {
+  with_order(() => {
+    message = "this line has text after a carriage return (end lines with LF or CR LF)"
+    write_file("o", forest)
+    write_file("june.txt", "// June 2\rscene east 2026-06-02 2 0\roo\r")
+    expect_failure("add o june.txt", 1, "june.txt:1: {message}")
+    expect_failure("new p -", 1, "-:2: {message}", "##\r\n// south\r##\r\n")
+    expect output("add o -", "// June 2\r\nscene east 2026-06-02 2 0\r\noo\r\n")
+      .contains("complete")
+  })
+}
+
 test "a scene may be dated tomorrow, but no later" with scenarios {
   with_order(() => {
     today = time.date(Clock.now())
