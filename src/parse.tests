@@ -104,6 +104,39 @@ test "a drawing is read just as it looks, or else refused" (rows: TypedRows) {
   expect marked(found, mark[0]) == seen(text, mark[0])
 }
 
+table Ending | text: Str {
+  unix       | "\n"
+  windows    | "\r\n"
+  doubled    | "\r\r\n"
+  padded     | "\r \n"
+  bare       | "\r"
+}
+
+test "however its lines end, a file is read whole, or refused at the line that hides another" (
+  endings: [Ending; 5],
+) {
+  is_region = each(true, false)
+  lines: [Str; 5] = if is_region {
+    ["// north", "// wood", "#.", ".#", "// end"]
+  } else {
+    ["// June", "scene a 2026-06-01 0 0", "ox", "// next", "// none"]
+  }
+
+  text = List.filled_by(5, at => "{lines[at]}{endings[at].text}").join("")
+  if endings[..4].find(:bare) is some(at) {
+    found = (if is_region { region(text).rows.size } else { scenes(text).size }) catch mistake {
+      expect mistake.line_number == at + 1
+      return
+    }
+
+    panic("it was read, as {found} rows or scenes")
+  } else if is_region {
+    expect region(text) == region(lines.join("\n"))
+  } else {
+    expect scenes(text) == scenes(lines.join("\n"))
+  }
+}
+
 test "damaged input is read or refused, and never panics" (position: u16, new_byte: u8?) {
   var input = copy "// a\nscene a 2026-06-01 -1 2\nox\n.o\nscene b 2026-06-02 0 0\nx\n".bytes
   index = Int(position) % input.size
