@@ -48,6 +48,7 @@
 - A region needs an ordered cell. The rows of a region, or of one mask, are all the same length.
   Spaces can't stand for cells: a drawing may be indented as a whole, and spaces after a row are
   ignored.
+- Spaces or more carriage returns after a carriage return don't count as text, and are ignored.
 - Every command refuses an order's file that breaks one of these rules, as one that was edited by hand
   may. None tries to repair it.
 - "Newly covered" and "reopened" compare before and after the command, so a cell that ages out and

@@ -18,6 +18,7 @@ A scene is a line `scene NAME DATE COLUMN ROW` that places its top left, and the
 clear, `x` is cloud and `.` is outside the footprint. It may reach past the region on any side. A
 file holds any number of scenes, in any order. Blank lines and lines that start with `//` are skipped,
 but they can't come between two rows of a region or a mask, and those rows must be indented alike.
+Lines end in LF or CR LF. A line that has text after a carriage return is refused, even a comment.
 
     $ cat > june.txt <<END
     scene west-1 2026-06-01 0 0

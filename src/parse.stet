@@ -8,6 +8,7 @@ pub table Problem | message: Str {
   uneven_rows     | "this row isn't as long as the one above"
   shifted_row     | "this row isn't indented like the one above (use . for an empty cell)"
   split_rows      | "a blank line or a comment splits this row from the one above"
+  bare_return     | "this line has text after a carriage return (end lines with LF or CR LF)"
   bad_header      | "expected: scene NAME DATE COLUMN ROW"
   bad_name        | "a name starts with a letter or a digit, and has only those and _ - . :"
   bad_date        | "expected a date such as 2026-06-01"
@@ -89,6 +90,11 @@ fn drawing(lines: [Line], cells: AsciiSet, bad_cell: Problem) -> List<Text> {
 fn content_lines(text: Str) -> List<Line> {
   var lines = List<Line>()
   for index, line in text.trim_prefix("\u{feff}").lines() {
+    // An editor may show that text as another line, which a comment here would hide.
+    if line.trim_end().has('\r') {
+      fail Mistake { line_number: index + 1, problem: :bare_return }
+    }
+
     content = line.trim()
     if content.is_empty() or content.starts_with("//") { continue }
     indent = line.first_bytes(line.size - line.trim_start().size)

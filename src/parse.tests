@@ -35,6 +35,8 @@ table Malformed  | text: Str                            | line: Int | problem: P
   fraction       | "scene a 2026-06-01 0 1.5\no"        | 1         | :bad_position
   no_mask        | "scene a 2026-06-01 0 0\nscene"      | 1         | :empty_mask
   region_as_mask | "scene a 2026-06-01 0 0\n##"         | 2         | :bad_mask_cell
+  return_first   | "scene a 2026-06-01 0 0\n\ro"        | 2         | :bare_return
+  return_inside  | "scene a\r2026-06-01 0 0\no"         | 1         | :bare_return
   cut_short      | "scene a 2026-06-01 0 0\nooo\no"     | 3         | :uneven_rows
 }
 
