@@ -55,12 +55,6 @@ fn change<E>(file: cli.File, step: pure fn(edit Order) -> List<Unused> fails E) 
   // Whatever the step is, what's saved is the order that was read, or one that it may become.
   claim before saved.encode(now) { last decode returned was and may_become(was, now) }
 
-  // Its day only goes back if it completes or is rewound.
-  claim before saved.encode(now) {
-    Order.rewind called
-      or (last decode returned was and (now.is_complete() or is_no_earlier(was, now)))
-  }
-
   var description = ""
   io.update(file.path(), contents => {
     var current = decode(file, contents else fail io.error(file.path(), :missing))
@@ -152,7 +146,11 @@ fn run(command: Command) -> Text {
     create never called and change never called
   }
 
-  claim if command is not :rewind(_, _) { Order.rewind never called }
+  // A saved order's day only goes back if it completes or is rewound.
+  claim before saved.encode(now) {
+    command is :new(_, _, _) | :rewind(_, _)
+      or (last decode returned was and (now.is_complete() or is_no_earlier(was, now)))
+  }
 
   match command {
     :new(file, region_file, options) => {

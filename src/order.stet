@@ -91,6 +91,11 @@ pub proof fn open_order_has_nothing_to_deliver(order: Order, chosen: [Scene]) {
   }
 
   claim not covers(chosen, order.coverage.region)
+
+  // They'd all be fresh on the newest one's day.
+  if newest_day(chosen) is some(day) {
+    fewer_leave_a_gap(chosen, fresh_on(day, order.kept, order.span), order.coverage.region)
+  }
 }
 
 pub fn Order.new(region: Region, span: u32) -> Order {
@@ -156,10 +161,20 @@ fn coverage_on(today: Date?, scenes: [Scene], region: Region, span: u32) -> Cove
 }
 
 fn ever_cover(scenes: [Scene], region: Region, span: u32) -> Bool {
+  proved require region.has_ordered_cell()
   claim result == not never_cover(scenes, region, span)
 
   var counted = Coverage.new(region)
-  _ = count_until_covered(edit counted, none, scenes.sorted_by(scene => scene.taken), span)
+  oldest_first = scenes.sorted_by(scene => scene.taken)
+  _day = count_until_covered(edit counted, none, oldest_first, 0, span)
+  prove if never_cover(oldest_first, region, span) { never_cover(scenes, region, span) } by {
+    fewer_never_cover(scenes, oldest_first, region, span)
+  }
+
+  prove if never_cover(scenes, region, span) { never_cover(oldest_first, region, span) } by {
+    fewer_never_cover(oldest_first, scenes, region, span)
+  }
+
   counted.is_full()
 }
 
@@ -192,6 +207,7 @@ pub fn Order.advance(edit self, day: Date) {
   }
 
   if has_reached(@today, day) or @is_complete() { return }
+  proof fresh_ones_age(@today, day, @kept, @span)
   drop_too_old(edit @coverage, day, @span)
   @today = day
 }
@@ -242,6 +258,7 @@ pub fn Order.withdraw(edit self, name: Str) {
 
   if @is_complete() { fail WithdrawError.complete }
   if not @kept.any(scene => scene.name == name) { fail WithdrawError.not_held }
+  proof without_name(name, @today, @kept, @coverage.region, @span)
   @kept.retain(scene => scene.name != name)
   @coverage.retain(scene => scene.name != name)
 }
@@ -277,41 +294,106 @@ pub fn Order.feed(edit self, scenes: [Scene]) -> List<Unused> {
   var (arrivals, repeats) = without_repeats(@kept, scenes)
   arrivals.sort_by(scene => scene.taken)
   start = @today
+  from = @kept.size
+  spec before = @kept
   @kept.extend(arrivals)
+  prove have_different_names(@kept)
+  prove every scene in @kept { before.has(scene) or scenes.has(scene) }
+  prove every scene in before + scenes { @kept.has(scene) }
   if arrivals.any(scene => has_passed(start, scene.taken)) {
     // A late scene may complete the order on a past day, so go through its days again.
     @kept.sort_by(scene => scene.taken)
     @coverage = Coverage.new(copy @coverage.region)
-    @today = count_until_covered(edit @coverage, none, @kept, @span)
+    @today = count_until_covered(edit @coverage, none, @kept, 0, @span)
   } else {
-    @today = count_until_covered(edit @coverage, start, arrivals, @span)
+    proof past_is_unchanged(start, before, arrivals, @coverage.region, @span)
+    @today = count_until_covered(edit @coverage, start, @kept, from, @span)
   }
 
+  prove have_different_names(@kept)
+  prove every scene in @kept { before.has(scene) or scenes.has(scene) }
+  prove every scene in before + scenes { @kept.has(scene) }
+  prove every scene in @kept { scene.is_well_drawn() }
+  prove if start is some(day) and has_passed(@today, day) {
+    any scene in scenes { @today == scene.taken }
+  }
+
+  prove if start is none {
+    @today is none or any scene in scenes { @today == scene.taken }
+  }
+
+  proof fewer_do_not_cover_before(@today, before + scenes, @kept, @coverage.region, @span)
   if @coverage.is_full() {
     delivery.narrow(edit @coverage)
+    prove every scene in @coverage.scenes { @kept.has(scene) and is_fresh(scene, @today, @span) }
     @kept = @coverage.scenes
     later = arrivals.filter(scene => not has_reached(@today, scene.taken))
     return repeats + unused(later, :not_needed)
   }
 
   if start is some(day) { @advance(day) }  // It may have been moved on past its newest scene.
+  proof fewer_never_cover(before + scenes, @kept, @coverage.region, @span)
   aged =
     arrivals.filter(scene => has_passed(start, scene.taken) and not is_fresh(scene, start, @span))
   repeats + unused(aged, :too_old)
 }
 
-// Moves a coverage on from the day `start`, by counting the scenes in and out a day at a time.
-// Stops on the first day that it's full, or else on the last scene's day, and returns that day.
-fn count_until_covered(edit counted: Coverage, start: Date?, scenes: [Scene], span: u32) -> Date? {
+// Moves a coverage on from the day `start`, by counting in `scenes[from..]` a day at a time. Stops
+// on the first day that it's full, or else on the last scene's day, and returns that day.
+fn count_until_covered(
+  edit counted: Coverage,
+  start: Date?,
+  scenes: [Scene],
+  from: Size,
+  span: u32,
+) -> Date? {
+  proved require from <= scenes.size and counted.scenes == fresh_on(start, scenes[..from], span)
+  proved require every scene in scenes[..from] { has_reached(start, scene.taken) }
+  proved require every j in from..scenes.size {
+    not has_passed(start, scenes[j].taken)
+      and every i in from..j { has_reached(scenes[j].taken, scenes[i].taken) }
+  }
+
+  proved require do_not_cover_before(start, scenes, counted.region, span)
+  proved require counted.region.has_ordered_cell()
+  claim counted.region == old counted.region and counted.scenes == fresh_on(result, scenes, span)
+  claim do_not_cover_before(result, scenes, counted.region, span)
+  claim result == start or any scene in scenes[from..] { result == scene.taken }
+  claim covers(counted.scenes, counted.region) == not never_cover(scenes, counted.region, span)
+  claim if not covers(counted.scenes, counted.region) {
+    every scene in scenes { has_reached(result, scene.taken) }
+  }
+
   var today = start
-  for scene in scenes {
+  for at in from..scenes.size {
+    invariant counted.region == old counted.region
+    invariant counted.scenes == fresh_on(today, scenes[..at], span)
+    invariant every scene in scenes[..at] { has_reached(today, scene.taken) }
+    invariant every j in at..scenes.size { not has_passed(today, scenes[j].taken) }
+    invariant today == start or any scene in scenes[from..] { today == scene.taken }
+    invariant do_not_cover_before(today, scenes, counted.region, span)
+
+    scene = scenes[at]
     if not has_reached(today, scene.taken) {
-      if counted.is_full() { break }
+      if counted.is_full() {
+        proof filter_none(scenes[at..], later => is_fresh(later, today, span))
+        proof filter_join(scenes[..at], scenes[at..], any_scene => is_fresh(any_scene, today, span))
+        return today
+      }
+
+      proof cannot_complete_before(scene.taken, today, scenes, counted.scenes, counted.region, span)
+      proof fresh_ones_age(today, scene.taken, scenes[..at], span)
       drop_too_old(edit counted, scene.taken, span)
       today = scene.taken
     }
 
     counted.add(scene)
+  }
+
+  prove if not covers(counted.scenes, counted.region) {
+    never_cover(scenes, counted.region, span)
+  } by {
+    no_later_day_covers(today, scenes, counted.region, span)
   }
 
   today

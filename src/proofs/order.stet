@@ -1,1 +1,169 @@
 part of order
+
+proof fn filter_twice(
+  scenes: [Scene],
+  first: fn(Scene) -> Bool,
+  second: fn(Scene) -> Bool,
+  both: fn(Scene) -> Bool,
+) {
+  require every scene in scenes { both(scene) == (first(scene) and second(scene)) }
+  claim scenes.filter(first).filter(second) == scenes.filter(both)
+
+  if scenes.size > 0 { filter_twice(scenes[..scenes.size - 1], first, second, both) }
+}
+
+// Moving on only ever takes scenes out of the fresh ones.
+proof fn fresh_ones_age(today: Date?, day: Date, scenes: [Scene], span: u32) {
+  require not has_passed(today, day), every scene in scenes { has_reached(today, scene.taken) }
+  claim fresh_on(today, scenes, span).filter(scene => days_between(scene.taken, day) <= span)
+    == fresh_on(day, scenes, span)
+  claim fresh_on(day, fresh_on(today, scenes, span), span) == fresh_on(day, scenes, span)
+
+  filter_twice(
+    scenes,
+    scene => is_fresh(scene, today, span),
+    scene => days_between(scene.taken, day) <= span,
+    scene => is_fresh(scene, day, span),
+  )
+  filter_twice(
+    scenes,
+    scene => is_fresh(scene, today, span),
+    scene => is_fresh(scene, day, span),
+    scene => is_fresh(scene, day, span),
+  )
+}
+
+proof fn fewer_leave_a_gap(fewer: [Scene], more: [Scene], region: Region) {
+  require not covers(more, region), every scene in fewer { more.has(scene) }
+  claim not covers(fewer, region)
+}
+
+// If every scene that's fresh on that day is among some that leave a gap, the day isn't covered.
+proof fn day_has_a_gap(day: Date?, scenes: [Scene], more: [Scene], region: Region, span: u32) {
+  require not covers(more, region)
+  require every scene in scenes {
+    if is_fresh(scene, day, span) { more.has(scene) }
+  }
+
+  claim not covers(fresh_on(day, scenes, span), region)
+
+  fewer_leave_a_gap(fresh_on(day, scenes, span), more, region)
+}
+
+proof fn fewer_never_cover(fewer: [Scene], more: [Scene], region: Region, span: u32) {
+  require never_cover(more, region, span), every scene in fewer { more.has(scene) }
+  claim never_cover(fewer, region, span)
+
+  prove every day: Date { not covers(fresh_on(day, fewer, span), region) } by {
+    day_has_a_gap(day, fewer, fresh_on(day, more, span), region, span)
+  }
+}
+
+// After the newest scene's day, there are only fewer fresh ones.
+proof fn no_later_day_covers(today: Date?, scenes: [Scene], region: Region, span: u32) {
+  require do_not_cover_before(today, scenes, region, span)
+  require not covers(fresh_on(today, scenes, span), region)
+  require every scene in scenes { has_reached(today, scene.taken) }
+  claim never_cover(scenes, region, span)
+
+  prove every day: Date {
+    if not has_passed(today, day) { not covers(fresh_on(day, scenes, span), region) }
+  } by {
+    day_has_a_gap(day, scenes, fresh_on(today, scenes, span), region, span)
+  }
+}
+
+// Until the next scene is taken, the fresh scenes are among today's, which leave a gap.
+proof fn cannot_complete_before(
+  next: Date,
+  today: Date?,
+  scenes: [Scene],
+  counted: [Scene],
+  region: Region,
+  span: u32,
+) {
+  require do_not_cover_before(today, scenes, region, span), not covers(counted, region)
+  require every scene in scenes {
+    not has_passed(next, scene.taken)
+      or (has_reached(today, scene.taken)
+        and if is_fresh(scene, today, span) { counted.has(scene) })
+  }
+
+  claim do_not_cover_before(next, scenes, region, span)
+
+  prove every day: Date {
+    if has_passed(next, day) and not has_passed(today, day) {
+      not covers(fresh_on(day, scenes, span), region)
+    }
+  } by {
+    day_has_a_gap(day, scenes, counted, region, span)
+  }
+}
+
+// Scenes that are on time add nothing to an earlier day.
+proof fn past_is_unchanged(
+  today: Date?,
+  kept: [Scene],
+  arrivals: [Scene],
+  region: Region,
+  span: u32,
+) {
+  require never_cover(kept, region, span)
+  require every scene in arrivals { not has_passed(today, scene.taken) }
+  claim do_not_cover_before(today, kept + arrivals, region, span)
+
+  prove every day: Date {
+    if has_passed(today, day) { not covers(fresh_on(day, kept + arrivals, span), region) }
+  } by {
+    day_has_a_gap(day, kept + arrivals, fresh_on(day, kept, span), region, span)
+  }
+}
+
+proof fn fewer_do_not_cover_before(
+  today: Date?,
+  fewer: [Scene],
+  more: [Scene],
+  region: Region,
+  span: u32,
+) {
+  require do_not_cover_before(today, more, region, span), every scene in fewer { more.has(scene) }
+  claim do_not_cover_before(today, fewer, region, span)
+
+  prove every day: Date {
+    if has_passed(today, day) { not covers(fresh_on(day, fewer, span), region) }
+  } by {
+    day_has_a_gap(day, fewer, fresh_on(day, more, span), region, span)
+  }
+}
+
+spec fn newest_day(scenes: [Scene]) -> Date? {
+  claim every scene in scenes { has_reached(result, scene.taken) }
+  claim scenes.size == 0 or any scene in scenes { result == scene.taken }
+
+  last = scenes.last() else return none
+  before = newest_day(scenes[..scenes.size - 1])
+  if has_reached(before, last.taken) { before } else { last.taken }
+}
+
+proof fn without_name(name: Str, today: Date?, kept: [Scene], region: Region, span: u32) {
+  require never_cover(kept, region, span)
+
+  spec rest = kept.filter(scene => scene.name != name)
+  claim never_cover(rest, region, span)
+  claim fresh_on(today, kept, span).filter(scene => scene.name != name)
+    == fresh_on(today, rest, span)
+
+  fewer_never_cover(rest, kept, region, span)
+  filter_twice(
+    kept,
+    scene => scene.name != name,
+    scene => is_fresh(scene, today, span),
+    scene => scene.name != name and is_fresh(scene, today, span),
+  )
+  filter_twice(
+    kept,
+    scene => is_fresh(scene, today, span),
+    scene => scene.name != name,
+    scene => scene.name != name and is_fresh(scene, today, span),
+  )
+}
