@@ -166,7 +166,7 @@ fn ever_cover(scenes: [Scene], region: Region, span: u32) -> Bool {
 
   var counted = Coverage.new(region)
   oldest_first = scenes.sorted_by(scene => scene.taken)
-  _day = count_until_covered(edit counted, none, oldest_first, 0, span)
+  _ = count_until_covered(edit counted, none, oldest_first, 0, span)
   prove if never_cover(oldest_first, region, span) { never_cover(scenes, region, span) } by {
     fewer_never_cover(scenes, oldest_first, region, span)
   }
@@ -279,11 +279,15 @@ pub fn Order.feed(edit self, scenes: [Scene]) -> List<Unused> {
   claim @span == old @span and @coverage.region == old @coverage.region
   claim every held in @kept { (old @kept).has(held) or scenes.has(held) }
 
-  // An open order has kept every scene, and its day only moves to one on which a new one was taken.
+  // An order that stays open has kept every scene.
   claim if succeeds and not @is_complete() {
-    (every scene in old @kept + scenes { @kept.has(scene) })
-      and (@today == old @today or any scene in scenes { @today == scene.taken })
+    every scene in old @kept + scenes { @kept.has(scene) }
   }
+
+  // The day only moves to one on which a scene was taken, and a new one unless it completes.
+  claim @today == old @today
+    or (any scene in scenes { @today == scene.taken })
+    or (@is_complete() and any scene in old @kept { @today == scene.taken })
 
   // It's on no later day than the first on which it could have completed.
   claim if succeeds and not (old self).is_complete() {
@@ -294,48 +298,74 @@ pub fn Order.feed(edit self, scenes: [Scene]) -> List<Unused> {
   var (arrivals, repeats) = without_repeats(@kept, scenes)
   arrivals.sort_by(scene => scene.taken)
   start = @today
+  spec before = @kept
+  prove every scene in arrivals { scenes.has(scene) and scene.is_well_drawn() }
+  prove every scene in before + scenes { (before + arrivals).has(scene) }
+  @take_in(arrivals)
+  proof fewer_do_not_cover_before(
+    @today,
+    before + scenes,
+    before + arrivals,
+    @coverage.region,
+    @span,
+  )
+  if @is_complete() {
+    later = arrivals.filter(scene => not has_reached(@today, scene.taken))
+    return repeats + unused(later, :not_needed)
+  }
+
+  aged =
+    arrivals.filter(scene => has_passed(start, scene.taken) and not is_fresh(scene, start, @span))
+  repeats + unused(aged, :too_old)
+}
+
+// Keeps the new scenes, and settles on the first day that's covered, or else on the latest day.
+fn Order.take_in(edit self, arrivals: [Scene]) {
+  proved require not @is_complete() and have_different_names(@kept + arrivals)
+  proved require every scene in arrivals { scene.is_well_drawn() }
+  proved require is_oldest_first(arrivals)
+  claim every held in @kept { (old @kept + arrivals).has(held) }
+  claim @is_complete() or every scene in old @kept + arrivals { @kept.has(scene) }
+  claim @today == old @today
+    or (any scene in arrivals { @today == scene.taken })
+    or (@is_complete() and any scene in old @kept { @today == scene.taken })
+  claim do_not_cover_before(@today, old @kept + arrivals, @coverage.region, @span)
+
+  start = @today
   from = @kept.size
   spec before = @kept
   @kept.extend(arrivals)
-  prove have_different_names(@kept)
-  prove every scene in @kept { before.has(scene) or scenes.has(scene) }
-  prove every scene in before + scenes { @kept.has(scene) }
   if arrivals.any(scene => has_passed(start, scene.taken)) {
     // A late scene may complete the order on a past day, so go through its days again.
     @kept.sort_by(scene => scene.taken)
     @coverage = Coverage.new(copy @coverage.region)
     @today = count_until_covered(edit @coverage, none, @kept, 0, @span)
+    prove any scene in @kept { @today == scene.taken }
   } else {
     proof past_is_unchanged(start, before, arrivals, @coverage.region, @span)
     @today = count_until_covered(edit @coverage, start, @kept, from, @span)
   }
 
   prove have_different_names(@kept)
-  prove every scene in @kept { before.has(scene) or scenes.has(scene) }
-  prove every scene in before + scenes { @kept.has(scene) }
-  prove every scene in @kept { scene.is_well_drawn() }
-  prove if start is some(day) and has_passed(@today, day) {
-    any scene in scenes { @today == scene.taken }
+  prove every scene in @kept {
+    scene.is_well_drawn() and (before.has(scene) or arrivals.has(scene))
   }
 
-  prove if start is none {
-    @today is none or any scene in scenes { @today == scene.taken }
-  }
-
-  proof fewer_do_not_cover_before(@today, before + scenes, @kept, @coverage.region, @span)
+  proof fewer_do_not_cover_before(@today, before + arrivals, @kept, @coverage.region, @span)
   if @coverage.is_full() {
     delivery.narrow(edit @coverage)
     prove every scene in @coverage.scenes { @kept.has(scene) and is_fresh(scene, @today, @span) }
     @kept = @coverage.scenes
-    later = arrivals.filter(scene => not has_reached(@today, scene.taken))
-    return repeats + unused(later, :not_needed)
+  } else if start is some(day) {
+    proof fewer_never_cover(before + arrivals, @kept, @coverage.region, @span)
+    @advance(day)  // It may have been moved on past its newest scene.
   }
+}
 
-  if start is some(day) { @advance(day) }  // It may have been moved on past its newest scene.
-  proof fewer_never_cover(before + scenes, @kept, @coverage.region, @span)
-  aged =
-    arrivals.filter(scene => has_passed(start, scene.taken) and not is_fresh(scene, start, @span))
-  repeats + unused(aged, :too_old)
+spec fn is_oldest_first(scenes: [Scene]) -> Bool {
+  every j, scene in scenes {
+    every i in 0..j { has_reached(scene.taken, scenes[i].taken) }
+  }
 }
 
 // Moves a coverage on from the day `start`, by counting in `scenes[from..]` a day at a time. Stops
@@ -359,6 +389,8 @@ fn count_until_covered(
   claim counted.region == old counted.region and counted.scenes == fresh_on(result, scenes, span)
   claim do_not_cover_before(result, scenes, counted.region, span)
   claim result == start or any scene in scenes[from..] { result == scene.taken }
+  claim scenes.is_empty() or result is not none
+  claim if have_different_names(scenes) { have_different_names(counted.scenes) }
   claim covers(counted.scenes, counted.region) == not never_cover(scenes, counted.region, span)
   claim if not covers(counted.scenes, counted.region) {
     every scene in scenes { has_reached(result, scene.taken) }
@@ -375,12 +407,7 @@ fn count_until_covered(
 
     scene = scenes[at]
     if not has_reached(today, scene.taken) {
-      if counted.is_full() {
-        proof filter_none(scenes[at..], later => is_fresh(later, today, span))
-        proof filter_join(scenes[..at], scenes[at..], any_scene => is_fresh(any_scene, today, span))
-        return today
-      }
-
+      if counted.is_full() { return today }
       proof cannot_complete_before(scene.taken, today, scenes, counted.scenes, counted.region, span)
       proof fresh_ones_age(today, scene.taken, scenes[..at], span)
       drop_too_old(edit counted, scene.taken, span)

@@ -17,20 +17,6 @@ proof fn fresh_ones_age(today: Date?, day: Date, scenes: [Scene], span: u32) {
   require not has_passed(today, day), every scene in scenes { has_reached(today, scene.taken) }
   claim fresh_on(today, scenes, span).filter(scene => days_between(scene.taken, day) <= span)
     == fresh_on(day, scenes, span)
-  claim fresh_on(day, fresh_on(today, scenes, span), span) == fresh_on(day, scenes, span)
-
-  filter_twice(
-    scenes,
-    scene => is_fresh(scene, today, span),
-    scene => days_between(scene.taken, day) <= span,
-    scene => is_fresh(scene, day, span),
-  )
-  filter_twice(
-    scenes,
-    scene => is_fresh(scene, today, span),
-    scene => is_fresh(scene, day, span),
-    scene => is_fresh(scene, day, span),
-  )
 }
 
 proof fn fewer_leave_a_gap(fewer: [Scene], more: [Scene], region: Region) {
@@ -111,12 +97,6 @@ proof fn past_is_unchanged(
   require never_cover(kept, region, span)
   require every scene in arrivals { not has_passed(today, scene.taken) }
   claim do_not_cover_before(today, kept + arrivals, region, span)
-
-  prove every day: Date {
-    if has_passed(today, day) { not covers(fresh_on(day, kept + arrivals, span), region) }
-  } by {
-    day_has_a_gap(day, kept + arrivals, fresh_on(day, kept, span), region, span)
-  }
 }
 
 proof fn fewer_do_not_cover_before(
