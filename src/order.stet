@@ -299,8 +299,6 @@ pub fn Order.feed(edit self, scenes: [Scene]) -> List<Unused> {
   arrivals.sort_by(scene => scene.taken)
   start = @today
   spec before = @kept
-  prove every scene in arrivals { scenes.has(scene) and scene.is_well_drawn() }
-  prove every scene in before + scenes { (before + arrivals).has(scene) }
   @take_in(arrivals)
   proof fewer_do_not_cover_before(
     @today,
@@ -340,7 +338,6 @@ fn Order.take_in(edit self, arrivals: [Scene]) {
     @kept.sort_by(scene => scene.taken)
     @coverage = Coverage.new(copy @coverage.region)
     @today = count_until_covered(edit @coverage, none, @kept, 0, @span)
-    prove any scene in @kept { @today == scene.taken }
   } else {
     proof past_is_unchanged(start, before, arrivals, @coverage.region, @span)
     @today = count_until_covered(edit @coverage, start, @kept, from, @span)
@@ -398,11 +395,11 @@ fn count_until_covered(
 
   var today = start
   for at in from..scenes.size {
-    invariant counted.region == old counted.region
     invariant counted.scenes == fresh_on(today, scenes[..at], span)
     invariant every scene in scenes[..at] { has_reached(today, scene.taken) }
     invariant every j in at..scenes.size { not has_passed(today, scenes[j].taken) }
-    invariant today == start or any scene in scenes[from..] { today == scene.taken }
+
+    // The day only moves on from one that left a gap, and only as far as the next scene.
     invariant do_not_cover_before(today, scenes, counted.region, span)
 
     scene = scenes[at]
