@@ -7,6 +7,7 @@ import datetime
 import os
 import random
 import resource
+import shutil
 import signal
 import subprocess
 
@@ -72,6 +73,7 @@ for week in range(12):
             if not any(missing):
                 break
 
+    shutil.copy("order", "delayed")
     printed = run("add", "order", "passes")
     if not any(missing):
         break
@@ -83,6 +85,13 @@ assert week >= 6 and f"{date}: complete" in printed, printed
 delivered = [name for _, name in records(run("deliver", "order"))]
 assert set(delivered) <= set(recent) and not any(gaps(delivered))
 assert all(any(gaps(set(delivered) - {name})) for name in delivered)
+
+# The same season ends the same way if that last week's masks only come after a later pass.
+with open("later", "w") as file:
+    file.write("scene winter 2020-12-01 0 0\nx\n")
+run("add", "delayed", "later")
+run("add", "delayed", "passes")
+assert all(run(command, "delayed") == run(command, "order") for command in ["status", "deliver"])
 
 # Very many scenes, half of which are redundant, mustn't take time that grows as their square.
 with open("region", "w") as file:
@@ -111,6 +120,23 @@ def seconds_to_feed(order, days):
 with open("region", "w") as file:
     file.write("#" + "." * 1999 + "\n" + ("." * 2000 + "\n") * 1998 + "." * 1999 + "#\n")
 one_day, many_days = seconds_to_feed("rush", 1), seconds_to_feed("backlog", 4000)
+assert many_days < 10 * one_day + 0.5, (one_day, many_days)
+
+
+def seconds_to_correct(order):
+    """Undoes a wrong date in one of those orders, and feeds it a mask that's years late."""
+    with open("passes", "w") as file:
+        file.write("scene late 2009-01-01 1999 1999\no\n")
+    before = resource.getrusage(resource.RUSAGE_CHILDREN).ru_utime
+    status = run("status", order)
+    run("advance", order, "2022-01-01")
+    assert run("rewind", order, status[:10]).endswith(status)
+    assert run("add", order, "passes").endswith(status)
+    return resource.getrusage(resource.RUSAGE_CHILDREN).ru_utime - before
+
+
+# Nor must loading the order that keeps those days, or going through them again.
+one_day, many_days = seconds_to_correct("rush"), seconds_to_correct("backlog")
 assert many_days < 10 * one_day + 0.5, (one_day, many_days)
 
 # A command whose reader has gone is still done, and ends as other tools do.
