@@ -1,17 +1,8 @@
 # Notes
 
 ## Open questions about the spec
-- **Does "within thirty days" include the thirtieth?** We assume so: pictures from June 1 and July 1
-  fit together. An order made with `--days 29` has the stricter reading.
-- **How small is "a small set of scenes"?** We take it to mean that none of them can be left out. It
-  isn't always the smallest possible set, which can take far too long to find.
-- **Should the order's file have a checksum?** It has none, so an `x` that's turned into an `o` there
-  counts as clear, and can complete the order. A checksum would catch that, but would change the
-  file's format and rule out mending it by hand.
-- **Should a region or a mask state its size?** They don't, so a file that's cut off at the end of a
-  row reads as a smaller drawing. That orders or covers fewer cells, with no warning.
-- **Does anyone need comments or blank lines between a drawing's rows?** We assume not, and refuse
-  them, since they'd let a mask that has lost its header pass as more rows of the scene above.
+- **Should a scene that its own feed ages get a "Kept" line?** We assume not, as it had no "Skipped"
+  line before. So feeding June 1 and August 1 together to a new order says nothing about June 1.
 
 ## Rules that must always hold
 1. Every ordered cell is counted exactly once, as covered or as outstanding.

@@ -84,23 +84,48 @@ for a wrong command line or a file that can't be read or written, and 3 if the o
 If the output's reader has gone, as after `| head`, the command is done and ends quietly by SIGPIPE,
 which a shell shows as 141.
 
-An open order keeps the masks of all its fresh scenes, in its file and in memory. With 25 million
-cells and 775 MB of masks, `status` took 2 seconds and 1.8 GB. Adding a backlog of 1.5 GB took 10
-seconds and 4.4 GB.
+## Limits and costs
+
+- The last day of the span counts, so pictures from June 1 and July 1 fit together. For the stricter
+  reading, start the order with `--days 29`.
+- No scene can be left out of a delivery, but it isn't always the smallest possible set.
+- The order's file has no checksum. An `x` that's turned into an `o` there counts as clear, and can
+  complete the order.
+- A drawing doesn't state its size, so a file that's cut off after a row reads as a smaller drawing.
+  That orders or covers fewer cells, with no warning.
+- No comment or blank line can come between a drawing's rows.
+
+An open order's file grows by about a byte for each cell of each mask, however old, until the scene
+is withdrawn or the order completes. Every command reads and checks the whole file, and one that
+changes the order writes it all again. So time and memory grow with the file: memory is a little over
+twice its size to look at an order, and over three times to change it. On 25 million cells:
+
+| Masks kept | File | `status` | `add` of one small scene |
+|-|-|-|-|
+| 31 days, all fresh | 800 MB | 1 second, 1.8 GB | 3 seconds, 2.8 GB |
+| 62 days | 1.6 GB | 4 seconds, 3.5 GB | 8 to 12 seconds, 5.1 GB |
+
+A long history costs no look at the whole region for each of its days, only one at the date of each
+scene that was fresh then. That shows with a span of years: with 60,000 tiny scenes over 30,000 days,
+`status` took 0.03 seconds, or 1.6 with `--days 3650`.
 
 ## What's proved, and what's tested
 
 Proved, for every input:
 - A new order has the region and the span that it was given, and no command changes them. Every
   order has an ordered cell.
-- Each ordered cell is counted once, as covered or outstanding. It's covered exactly when a scene
-  that the order holds has an `o` at that place in its mask.
-- An order holds only scenes that it was fed, and none that's too old on the order's day. Feeding an
-  order or moving it on loses no fresh scene while it stays open.
-- An order's day never goes back. A feed only moves it to the day of one of that feed's scenes, and
-  never past a day on which the held and the fed scenes could have completed it.
-- No two held scenes have the same name, so withdrawing takes out exactly one. An open order turns
-  down a feed exactly when two different scenes, held or fed, share a name.
+- Each ordered cell is counted once, as covered or outstanding. It's covered exactly when a kept
+  scene that's fresh on the order's day has an `o` at that place in its mask.
+- An order keeps only scenes that it was fed, and none that's dated after its day. While it's open,
+  it loses a scene only by `withdraw`.
+- An order is never open while some of its kept scenes cover it and fit its span. A feed completes
+  it on the earliest day on which the kept and the fed scenes cover it.
+- Only `rewind` and completion move an order's day back. A feed that leaves it open only moves it on
+  to the day of one of that feed's scenes.
+- Rewinding is refused exactly when the order is complete or keeps a scene dated after that day.
+  Otherwise it sets the day if that's earlier, and keeps the same scenes.
+- No two kept scenes have the same name, so withdrawing takes out exactly one. An open order turns
+  down a feed exactly when two different scenes, kept or fed, share a name.
 - A completed order's scenes show every ordered cell clear, and any two of them fit the time span.
   None of them could be left out. The delivery has one line for each, oldest first, and no others.
 - No command changes a completed order, and `status`, `map`, `strips` and `deliver` save nothing.
@@ -118,15 +143,18 @@ Where the proofs stop:
 
 Checked at run time:
 - An order's file, each time that it's loaded. It's refused if it has no ordered cell, a misshapen
-  region or mask, two scenes with one name, a scene outside its span or, once complete, a redundant
-  scene. Damage that leaves a possible order, such as an `x` that became an `o`, isn't noticed.
+  region or mask, two scenes with one name or one dated after its day. So is an open order whose
+  scenes cover it on a past day, and a completed one with a scene that's too old or redundant. Damage
+  that leaves a possible order isn't noticed.
 - That the masks in a feed are rectangles of `o`, `x` and `.`.
 
 Only tested:
-- That the input files are read as they were written, that each command passes on its arguments,
-  saves its change and prints its text, the exit codes, and that a date in the future is refused.
-- The map, the rest of the status line, and the lines about skipped scenes and changed cells. These
-  are compared with a model.
+- That the input files are read as they were written or else refused, as for text after a carriage
+  return. That each command passes on its arguments, saves its change and prints its text, the exit
+  codes, and that a date in the future is refused.
+- The map, the rest of the status line, the lines about skipped and kept scenes and changed cells,
+  and that a refused `rewind` names the newest scene. These are compared with a model.
+- That a long backlog's time doesn't grow as its days times its cells.
 - That the delivery is chosen from all the fresh scenes, and prefers wide ones and then newer ones.
 - That neighboring gaps share a strip, where tracks start, the order of the strips, and `--bridge`.
 - That the order's file survives a kill, a power loss, a failing disk and two commands at once.
