@@ -50,7 +50,7 @@ pub fn has_reached(today: Date?, day: Date) -> Bool {
 fn has_passed(today: Date?, day: Date) -> Bool { today is some(now) and days_between(day, now) > 0 }
 
 spec fn fresh_on(today: Date?, scenes: [Scene], span: u32) -> [Scene] {
-  scenes.filter(scene => is_fresh(scene, today, span))
+  scenes.filter(scene => today is some(day) and 0 <= days_between(scene.taken, day) <= span)
 }
 
 // Either the scenes are a delivery for today, or there's no day on which they cover the region.
@@ -68,11 +68,13 @@ spec fn never_cover(scenes: [Scene], region: Region, span: u32) -> Bool {
 
 spec fn do_not_cover_before(today: Date?, scenes: [Scene], region: Region, span: u32) -> Bool {
   every day: Date {
-    if has_passed(today, day) { not covers(fresh_on(day, scenes, span), region) }
+    if today is some(now) and days_between(day, now) > 0 {
+      not covers(fresh_on(day, scenes, span), region)
+    }
   }
 }
 
-// What the customer is promised, whatever the rule for dropping scenes is.
+// What the customer is promised, whatever the rule for aging scenes is.
 pub proof fn complete_order_is_clear_and_fits_its_span(order: Order) {
   require order.is_complete()
 
@@ -225,7 +227,7 @@ pub fn Order.rewind(edit self, day: Date) {
     == ((old self).is_complete() or any scene in old @kept { not has_reached(day, scene.taken) })
   claim @span == old @span and @coverage.region == old @coverage.region and @kept == old @kept
   claim @is_complete() == (old self).is_complete()
-  claim if succeeds and has_passed(old @today, day) {
+  claim if succeeds and old @today is some(was) and days_between(day, was) > 0 {
     @today == day
   } else {
     identical(self, old self)
@@ -259,6 +261,7 @@ pub fn Order.withdraw(edit self, name: Str) {
   if @is_complete() { fail WithdrawError.complete }
   if not @kept.any(scene => scene.name == name) { fail WithdrawError.not_held }
   proof without_name(name, @today, @kept, @coverage.region, @span)
+  proof name_is_held_once(name, @kept)
   @kept.retain(scene => scene.name != name)
   @coverage.retain(scene => scene.name != name)
 }

@@ -147,3 +147,8 @@ proof fn without_name(name: Str, today: Date?, kept: [Scene], region: Region, sp
     scene => scene.name != name and is_fresh(scene, today, span),
   )
 }
+
+proof fn name_is_held_once(name: Str, kept: [Scene]) {
+  require have_different_names(kept), kept.any(scene => scene.name == name)
+  claim kept.filter(scene => scene.name != name).size == kept.size - 1
+}
