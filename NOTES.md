@@ -1,26 +1,31 @@
 # Notes
 
 ## Open questions about the spec
-- **Should a scene that its own feed ages get a "Kept" line?** We assume not, as it had no "Skipped"
-  line before. So feeding June 1 and August 1 together to a new order says nothing about June 1.
+None.
 
 ## Rules that must always hold
 1. Every ordered cell is counted exactly once, as covered or as outstanding.
 2. A cell is covered exactly when a picture that's still fresh shows it clear. Cloud never counts,
-   and nor does a picture that's too old on the order's day.
+   and nor does a picture that's too old on the order's day. A closed order goes by its best day.
 3. An order completes only when clear pictures of all its cells fit the allowed time span.
 4. No command changes a completed order.
-5. The scenes that are delivered cover the whole order, and none of them is redundant.
-6. Every outstanding cell is in exactly one strip, and no strip is wider than was asked for.
+5. A completed order's delivery covers the whole order, and no delivery has a redundant scene.
+6. Every outstanding cell of an open order is in exactly one strip, and no strip is wider than was
+   asked for. A closed order has no strips.
 7. A command changes the saved order completely or not at all, even if it's killed or another runs
    beside it.
 8. An order's region and span never change, and only `rewind` and completion move its day back.
+   Closing may move the day that's shown back, until the order is resumed.
 9. An order has an ordered cell, and the scenes that it holds have different names.
-10. The delivery names exactly the completed order's scenes.
+10. The delivery names exactly the completed order's scenes, or those chosen when it was closed.
 11. Every strip has a gap, and the strips' `outstanding` column adds up to the count in `status`.
 12. A region or a mask is read just as it looks, or else refused.
 13. An order is never open while scenes that it was fed, and that weren't withdrawn, cover it within
     its span, in whatever order they came.
+14. A closed order's delivery fits the span and shows clear exactly the ordered cells counted as
+    covered, and no set of its kept scenes that fits the span covers more.
+15. Only `resume` changes a closed order, and it leaves the order exactly as it was before closing.
+16. A closed order is never called complete, and an order never closes by itself.
 
 ## Other rules that a user would notice
 - An order's day comes from its commands, and not from the calendar. An earlier date for `advance` or
@@ -31,7 +36,8 @@
   scenes that aren't delivered go without a line.
 - A scene that repeats a kept one is skipped with a line that says so.
 - "Kept NAME: it's too old to count today" is printed for a new scene that was already too old on the
-  order's day before the feed, unless the feed completes the order.
+  order's day before the feed, unless the feed completes the order. A scene that its own feed ages
+  gets no line.
 - One malformed scene refuses the whole `add`. So does, in an open order, a different scene with the
   name of one that's kept, however old, or in the same feed. A name is free again once its scene is
   withdrawn.
@@ -46,3 +52,7 @@
   is covered again in the same feed is in neither.
 - Strips are listed from west to east by track, and from north to south within a track. They may
   include covered or unordered cells between their gaps.
+- PERCENT is digits, and then perhaps a point and one or two more. So `.5`, `99.`, `99.500`, `+99`
+  and `99%` are wrong command lines.
+- If `add` or `advance` on a closed order also has a malformed scene or a date in the future, the
+  refusal gives both reasons. A scene file that can't be read still exits with 2.
