@@ -43,6 +43,17 @@ pub spec fn covers(scenes: [Scene], region: Region) -> Bool {
   }
 }
 
+// The number of ordered cells that none of the scenes shows clear.
+pub spec fn gaps_left(scenes: [Scene], region: Region) -> Int {
+  range_list(0, region.rows.size).sum(row => gaps_left_in_row(scenes, region, row))
+}
+
+spec fn gaps_left_in_row(scenes: [Scene], region: Region, row: Int) -> Int {
+  if not 0 <= row < region.rows.size { return 0 }
+  range_list(0, region.rows[row].size)
+    .sum(column => Int(region.has(column, row) and not is_shown(scenes, column, row)))
+}
+
 pub fn Coverage.new(region: Region) -> Coverage {
   claim result.region == region and result.scenes.is_empty()
 
@@ -279,4 +290,62 @@ fn Coverage.swap_remove(edit self, at: Int) {
 
   @gaps += count_scene(edit @looks, @region, @scenes[at], -1)
   _ = @scenes.swap_remove(at)
+}
+
+// Counts the gaps that `scenes[start..end]` leave, as that run slides along the list. Unlike
+// `Coverage.retain`, a step doesn't look at the scenes that stay.
+pub type Window {
+  pub readonly region: Region,
+  pub readonly scenes: List<Scene>,
+  pub readonly start: Size,
+  pub readonly end: Size,
+  looks: List<List<Int>>,
+  gaps: Int,
+}
+  claim @start <= @end <= @scenes.size
+  claim has_shape(@looks, @region)
+  claim @gaps == gaps_in(@looks, @region)
+  claim every row, line in @looks {
+    every column, count in line {
+      count == @scenes[@start..@end].count(scene => scene.is_clear_at(column, row))
+    }
+  }
+
+pub fn Window.new(region: Region, scenes: [Scene]) -> Window {
+  claim result.region == region and result.scenes == scenes
+  claim result.start == 0 and result.end == 0
+
+  var empty = Coverage.new(region)
+  Window {
+    region: take empty.region,
+    scenes,
+    start: 0,
+    end: 0,
+    looks: take empty.looks,
+    gaps: empty.gaps,
+  }
+}
+
+pub fn Window.add_next(edit self) {
+  require @end < @scenes.size
+  claim @region == old @region and @scenes == old @scenes
+  claim @start == old @start and @end == old @end + 1
+
+  @gaps += count_scene(edit @looks, @region, @scenes[@end], 1)
+  @end += 1
+}
+
+pub fn Window.drop_first(edit self) {
+  require @start < @end
+  claim @region == old @region and @scenes == old @scenes
+  claim @start == old @start + 1 and @end == old @end
+
+  @gaps += count_scene(edit @looks, @region, @scenes[@start], -1)
+  @start += 1
+}
+
+pub fn Window.outstanding(self) -> Int {
+  claim result == gaps_left(@scenes[@start..@end], @region)
+
+  @gaps
 }

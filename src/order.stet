@@ -1,8 +1,8 @@
 // An order's life: scenes arrive and days pass, until those that are fresh on some day cover it.
-part proofs/order
+part best, proofs/order
 
 import time { Date, days_between }
-import ./coverage { Coverage, are_all_needed, covers }
+import ./coverage { Coverage, Window, are_all_needed, covers, gaps_left }
 import ./delivery
 import ./grid { Region, Scene, have_different_names }
 
@@ -166,18 +166,7 @@ fn ever_cover(scenes: [Scene], region: Region, span: u32) -> Bool {
   proved require region.has_ordered_cell()
   claim result == not never_cover(scenes, region, span)
 
-  var counted = Coverage.new(region)
-  oldest_first = scenes.sorted_by(scene => scene.taken)
-  _ = count_until_covered(edit counted, none, oldest_first, 0, span)
-  prove if never_cover(oldest_first, region, span) { never_cover(scenes, region, span) } by {
-    fewer_never_cover(scenes, oldest_first, region, span)
-  }
-
-  prove if never_cover(scenes, region, span) { never_cover(oldest_first, region, span) } by {
-    fewer_never_cover(oldest_first, scenes, region, span)
-  }
-
-  counted.is_full()
+  best_day(scenes, region, span) is some(best) and best.outstanding == 0
 }
 
 fn has_repeated_name(scenes: [Scene]) -> Bool {

@@ -208,3 +208,41 @@ test "however its scenes arrive, an order is open only while none that fit its s
     expect order.is_complete() == could_complete
   }
 }
+
+test "the best day is the earliest of those that cover the most, and the span's last day counts" {
+  scenes = [
+    scene("d", 70, "oox"),
+    scene("b", 31, "xox"),
+    scene("c", 32, "xoo"),
+    scene("a", 1, "oxx"),
+  ]
+  expect best_day(scenes, region("###"), 30) == BestDay { day: june(31), outstanding: 1 }
+  expect best_day(scenes, region("###"), 29) == BestDay { day: june(32), outstanding: 1 }
+  expect best_day(scenes, region("###"), 31) == BestDay { day: june(32), outstanding: 0 }
+}
+
+test "cloud and cells that weren't ordered make no best day" {
+  expect best_day([], region("#."), 30) is none
+  expect best_day([scene("a", 1, "xo"), scene("b", 1, "o", 5)], region("#."), 30) is none
+}
+
+test "the best day is the one that's found by trying them all" (
+  shape: Shape,
+  span: ShortSpan,
+  pictures: Dated,
+) {
+  var model = Model { area: region(shape.drawing), span }
+  for index, (day, picture) in pictures {
+    model.history.push((day, picture.scene("s{index}", day)))
+  }
+
+  var expected: BestDay? = none, fewest = gaps(model.area, []).size
+  for day in 1..=20 {
+    model.today = day
+    outstanding = gaps(model.area, model.recent()).size
+    if outstanding < fewest { expected = BestDay { day: june(day), outstanding } }
+    fewest = min(fewest, outstanding)
+  }
+
+  expect best_day(model.history.map(((_, shot)) => shot), model.area, span) == expected
+}
