@@ -1,4 +1,4 @@
-// The day on which an order's scenes cover the most.
+// The day on which an order's scenes cover the most, and what it could deliver from that day.
 part of order
 
 spec fn gaps_on(day: Date, scenes: [Scene], region: Region, span: u32) -> Int {
@@ -42,4 +42,37 @@ fn best_day(scenes: [Scene], region: Region, span: u32) -> BestDay? {
   }
 
   BestDay { day: try best, outstanding: fewest }
+}
+
+// What the customer gets if an order is closed: its best day, and the scenes to deliver.
+pub type Offer { pub readonly day: Date, pub readonly delivery: Coverage }
+
+// The chosen scenes are fresh on the best day, cover as much as all that are, and are all needed.
+spec fn is_offer(day: Date, chosen: [Scene], kept: [Scene], region: Region, span: u32) -> Bool {
+  is_best_day(day, kept, region, span)
+    and (every scene in chosen {
+      kept.has(scene) and 0 <= days_between(scene.taken, day) <= span
+    })
+    and gaps_left(chosen, region) == gaps_on(day, kept, region, span)
+    and are_all_needed(chosen, region)
+}
+
+// Returns none if no day has a covered cell.
+pub fn Order.best_offer(self) -> Offer? {
+  claim (result is none) == show_nothing(@kept, @coverage.region, @span)
+  claim if result is some(offer) {
+    offer.delivery.region == @coverage.region
+      and has_reached(@today, offer.day)
+      and is_offer(offer.day, offer.delivery.scenes, @kept, @coverage.region, @span)
+  }
+
+  best = try best_day(@kept, @coverage.region, @span)
+  var chosen = coverage_on(best.day, @kept, @coverage.region, @span)
+  delivery.narrow(edit chosen)
+  Offer { day: best.day, delivery: chosen }
+}
+
+pub fn Offer.share(self) -> Percent {
+  counts = @delivery.counts()
+  Percent.of_whole(counts.covered, counts.covered + counts.outstanding)
 }

@@ -1,4 +1,4 @@
-// Picks a small set of scenes for a finished order. The search here only ranks them, so a mistake
+// Picks a small set of scenes to deliver. The search here only ranks them, so a mistake
 // in it can make the set larger, but can't leave a hole.
 import ./coverage { Coverage, are_all_needed, covers }
 import ./grid { have_different_names }

@@ -18,6 +18,7 @@ type Command =
   | rewind(order: cli.File, date: Date)  // go back to an earlier day, after a wrong date
   | withdraw(order: cli.File, scene: Text)  // take back a scene that was wrong
   | status(order: cli.File)  // count the covered and outstanding cells
+  | best(order: cli.File)  // count them on the day when the most were covered
   | map(order: cli.File)  // draw the covered (o) and outstanding (#) cells
   | strips(order: cli.File, Strips)  // list the strips to request next as CSV
   | deliver(order: cli.File)  // list a completed order's scenes as CSV
@@ -142,7 +143,7 @@ fn withdraw(file: cli.File, name: Str) -> Text {
 
 // Returns what to print.
 fn run(command: Command) -> Text {
-  claim if command is :status(_) | :map(_) | :strips(_, _) | :deliver(_) {
+  claim if command is :status(_) | :best(_) | :map(_) | :strips(_, _) | :deliver(_) {
     create never called and change never called
   }
 
@@ -163,6 +164,8 @@ fn run(command: Command) -> Text {
     :rewind(file, day) => rewind(file, day)
     :withdraw(file, name) => withdraw(file, name)
     :status(file) => report.summary(load(file))
+    :best(file) => report.best(load(file))
+      else fail Refused { message: "no day has a covered cell" }
     :map(file) => report.map(load(file))
     :strips(file, options) => {
       var ahead = load(file)

@@ -5,6 +5,7 @@ import time { Date, days_between }
 import ./coverage { Coverage, Window, are_all_needed, covers, gaps_left }
 import ./delivery
 import ./grid { Region, Scene, have_different_names }
+import ./percent { Percent }
 
 // `span` is the most days that may lie between two of its pictures. An open order keeps every
 // scene, and `coverage` counts those that are fresh on its day. A completed order stays on the day

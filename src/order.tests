@@ -246,3 +246,17 @@ test "the best day is the one that's found by trying them all" (
 
   expect best_day(model.history.map(((_, shot)) => shot), model.area, span) == expected
 }
+
+test "the offer prefers wide scenes and then newer ones, of those that are fresh on the best day" {
+  order = fed("#####", [
+    scene("stale", -40, "oooxx"),
+    scene("wide", 1, "oooxx"),
+    scene("narrow", 2, "oxxxx"),
+    scene("newer", 3, "oooxx"),
+    scene("last", 4, "xxxox"),
+    scene("after", 5, "oooox"),
+  ])
+  offer = order.best_offer() else panic("it has covered cells")
+  expect offer.day == june(4) and "{offer.share()}" == "80.00"
+  expect offer.delivery.scenes.map(held => held.name).sorted().join(" ") == "last newer"
+}

@@ -1,7 +1,7 @@
 // What the commands print.
 import time { Date }
 import ./coverage { CellState }
-import ./order { Order, Unused }
+import ./order { Offer, Order, Unused }
 import ./strips { Strip, Width }
 
 pub fn summary(of: Order) -> Text {
@@ -18,6 +18,20 @@ pub fn summary(of: Order) -> Text {
 
   ordered = cells(counts.covered + counts.outstanding)
   "{day}: {counts.covered} of {ordered} covered, {counts.outstanding} outstanding\n"
+}
+
+// The status line that closing would give, or none if no day has a covered cell.
+pub fn best(of: Order) -> Text? {
+  if of.is_complete() { return summary(of) }
+  offer_summary(try of.best_offer(), "best")
+}
+
+fn offer_summary(offer: Offer, label: Str) -> Text {
+  counts = offer.delivery.counts()
+  ordered = cells(counts.covered + counts.outstanding)
+  scene_count = counted(offer.delivery.scenes.size, "scene")
+  "{offer.day}: {label}, {counts.covered} of {ordered} covered ({offer.share()}%) by {scene_count}"
+    + ", {counts.outstanding} outstanding\n"
 }
 
 fn cells(count: Int) -> Text { counted(count, "cell") }
