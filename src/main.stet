@@ -4,7 +4,9 @@ import io
 import system
 import time { Date }
 import ./grid { Scene }
-import ./order { Conflict, Order, RewindError, Unused, WithdrawError }
+import ./order {
+  CloseError, Closed, Conflict, NotClosed, Order, RewindError, Unused, WithdrawError,
+}
 import ./parse
 import ./report
 import ./saved
@@ -17,11 +19,13 @@ type Command =
   | advance(order: cli.File, date: Date)  // move on to a day that had no pass
   | rewind(order: cli.File, date: Date)  // go back to an earlier day, after a wrong date
   | withdraw(order: cli.File, scene: Text)  // take back a scene that was wrong
+  | close(order: cli.File)  // settle for the day when the most cells were covered
+  | resume(order: cli.File)  // open a closed order again
   | status(order: cli.File)  // count the covered and outstanding cells
   | best(order: cli.File)  // count them on the day when the most were covered
   | map(order: cli.File)  // draw the covered (o) and outstanding (#) cells
   | strips(order: cli.File, Strips)  // list the strips to request next as CSV
-  | deliver(order: cli.File)  // list a completed order's scenes as CSV
+  | deliver(order: cli.File)  // list a completed or closed order's scenes as CSV
 
 type SceneFiles = List<cli.FileOrDash> where it.size > 0
 
@@ -59,7 +63,7 @@ fn change<E>(file: cli.File, step: pure fn(edit Order) -> List<Unused> fails E) 
   var description = ""
   io.update(file.path(), contents => {
     var current = decode(file, contents else fail io.error(file.path(), :missing))
-    before = current.coverage.states()
+    before = current.shown().states()
     unused = step(edit current)
     description = report.change(before, current, unused)
     saved.encode(current).into_bytes()
@@ -141,6 +145,30 @@ fn withdraw(file: cli.File, name: Str) -> Text {
   }
 }
 
+fn close(file: cli.File) -> Text {
+  change(file, (edit current) => {
+    current.close()
+    []
+  }) catch CloseError(reason) {
+    why: Text = match reason {
+      :complete => "the order is complete"
+      :already_closed => "the order is already closed"
+      :nothing_covered => "no day has a covered cell"
+    }
+
+    fail Refused { message: "can't close: {why}" }
+  }
+}
+
+fn resume(file: cli.File) -> Text {
+  change(file, (edit current) => {
+    current.resume()
+    []
+  }) catch NotClosed(_) {
+    fail Refused { message: "can't resume: the order isn't closed" }
+  }
+}
+
 // Returns what to print.
 fn run(command: Command) -> Text {
   claim if command is :status(_) | :best(_) | :map(_) | :strips(_, _) | :deliver(_) {
@@ -153,6 +181,15 @@ fn run(command: Command) -> Text {
       or (last decode returned was and (now.is_complete() or is_no_earlier(was, now)))
   }
 
+  // Only `resume` saves an order that was closed, and only `close` saves one that is.
+  claim before saved.encode(now) {
+    (command is :close(_)) == now.is_closed()
+      and (command is :new(_, _, _)
+        or (last decode returned was
+          and (command is :resume(_)) == was.is_closed()
+          and if command is :close(_) | :resume(_) { order.differ_only_in_offer(was, now) }))
+  }
+
   match command {
     :new(file, region_file, options) => {
       created = Order.new(read_input(region_file, parse.region), options.days)
@@ -163,12 +200,15 @@ fn run(command: Command) -> Text {
     :advance(file, day) => advance(file, day)
     :rewind(file, day) => rewind(file, day)
     :withdraw(file, name) => withdraw(file, name)
+    :close(file) => close(file)
+    :resume(file) => resume(file)
     :status(file) => report.summary(load(file))
     :best(file) => report.best(load(file))
       else fail Refused { message: "no day has a covered cell" }
     :map(file) => report.map(load(file))
     :strips(file, options) => {
       var ahead = load(file)
+      ahead.refuse_if_closed()
       if options.on is some(day) { ahead.advance(day) }
       report.requests(ahead, options.width, options.bridge)
     }
@@ -182,6 +222,7 @@ fn main() -> u8 {
   output = run(command) catch e {
     return match e {
       Refused(refused) => io.report(1, "clearsky: {system.unquoted_line(refused.message)}")
+      Closed(_) => io.report(1, "clearsky: the order is closed (resume opens it again)")
       io.Error(failure) => io.report(2, "clearsky: {failure}")
     }
   }

@@ -219,6 +219,79 @@ test "best needs a covered cell, and gives a completed order's status" with scen
   })
 }
 
+const is_closed = "the order is closed (resume opens it again)"
+
+test "an order is closed on its best day, and resumed for a late mask" with scenarios {
+  with_order(() => {
+    write_file("o", wet_season)
+    closed = "2026-07-01: closed, 4 of 6 cells covered (66.66%) by 2 scenes, 2 outstanding\n"
+    scenes = "taken,scene\n2026-06-01,west\n2026-07-01,east\n"
+    expect output("close o") == "4 cells newly covered, 1 reopened\n{closed}{scenes}"
+    expect output("status o") == closed and output("best o") == closed
+    expect output("map o") == "oooo##\n"
+    expect output("deliver o") == scenes
+
+    late = "scene late 2026-06-15 4 0\noo\n"
+    expect_failure("add o -", 1, is_closed, late)
+    expect output("resume o")
+      == "1 cell newly covered, 4 reopened\n2026-08-05: 1 of 6 cells covered, 5 outstanding\n"
+    expect read_file("o") == wet_season
+    expect output("add o -", late)
+      == "5 cells newly covered, 0 reopened\n2026-07-01: complete, 6 cells covered by 3 scenes\n"
+        + "taken,scene\n2026-06-01,west\n2026-06-15,late\n2026-07-01,east\n"
+  })
+}
+
+test "of two days that cover as much, an order is closed on the earlier" with scenarios {
+  with_order(() => {
+    _ = output("new p -", "####")
+    _ = output("add p -", "scene june 2026-06-01 0 0\nox\nscene august 2026-08-01 2 0\no\n")
+    expect output("close p")
+      == "1 cell newly covered, 1 reopened\n"
+        + "2026-06-01: closed, 1 of 4 cells covered (25.00%) by 1 scene, 3 outstanding\n"
+        + "taken,scene\n2026-06-01,june\n"
+  })
+}
+
+test "a closed order refuses strips and every change, even one that would do nothing"
+    with scenarios {
+  with_order(() => {
+    _ = output("add o west")
+    _ = output("close o")
+    for command in [
+      "add o east",
+      "add o west",
+      "add o -",
+      "advance o 2020-07-02",
+      "advance o 2020-06-01",
+      "rewind o 2020-05-01",
+      "rewind o 2020-06-01",
+      "withdraw o w",
+      "withdraw o gone",
+      "strips o",
+      "strips o --on 2020-07-02",
+    ] {
+      expect_failure(command, 1, is_closed)
+    }
+
+    expect_failure("add o -", 1, is_closed, "scene w 2020-06-02 0 0\no")
+    expect_failure("close o", 1, "can't close: the order is already closed")
+  })
+}
+
+test "only an open order with a covered cell is closed, and only a closed one is resumed"
+    with scenarios {
+  with_order(() => {
+    expect_failure("close o", 1, "can't close: no day has a covered cell")
+    _ = output("add o cloud")
+    expect_failure("close o", 1, "can't close: no day has a covered cell")
+    expect_failure("resume o", 1, "can't resume: the order isn't closed")
+    _ = output("add o west east south")
+    expect_failure("close o", 1, "can't close: the order is complete")
+    expect_failure("resume o", 1, "can't resume: the order isn't closed")
+  })
+}
+
 test "a bad scene refuses the whole feed" with scenarios {
   with_order(() => {
     _ = output("add o west")

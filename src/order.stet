@@ -1,5 +1,5 @@
 // An order's life: scenes arrive and days pass, until those that are fresh on some day cover it.
-part best, proofs/order
+part closing, proofs/order
 
 import time { Date, days_between }
 import ./coverage { Coverage, Window, are_all_needed, covers, gaps_left }
@@ -9,12 +9,14 @@ import ./percent { Percent }
 
 // `span` is the most days that may lie between two of its pictures. An open order keeps every
 // scene, and `coverage` counts those that are fresh on its day. A completed order stays on the day
-// on which it completed, and keeps just the scenes to deliver.
+// on which it completed, and keeps just the scenes to deliver. A closed order has an `offer`, and
+// its other fields stay as they were while it was open.
 pub type Order {
   pub readonly span: u32,
   pub readonly today: Date?,
   pub readonly kept: List<Scene>,
   pub readonly coverage: Coverage,
+  pub readonly offer: Offer?,
 }
   claim @coverage.region.is_well_drawn() and @coverage.region.has_ordered_cell()
   claim every scene in @kept { scene.is_well_drawn() and has_reached(@today, scene.taken) }
@@ -23,6 +25,22 @@ pub type Order {
   claim is_settled(@kept, @coverage.region, @today, @span)
   claim every method {
     if (old self).is_complete() { identical(self, old self) }
+  }
+
+  claim if @offer is some(offer) {
+    not @coverage.is_full()
+      and offer.delivery.region == @coverage.region
+      and has_reached(@today, offer.day)
+      and is_offer(offer.day, offer.delivery.scenes, @kept, @coverage.region, @span)
+  }
+
+  // Only resuming changes a closed order, and it never closes by itself.
+  claim every method except [resume] {
+    if (old self).is_closed() { identical(self, old self) }
+  }
+
+  claim every method except [close, restore_offer] {
+    if @is_closed() { (old self).is_closed() }
   }
 
   // What was ordered never changes.
@@ -105,8 +123,9 @@ pub fn Order.new(region: Region, span: u32) -> Order {
   proved require region.is_well_drawn() and region.has_ordered_cell()
   claim result.coverage.region == region and result.span == span
   claim result.today is none and result.kept.is_empty() and not result.is_complete()
+  claim not result.is_closed()
 
-  Order { span, today: none, kept: [], coverage: Coverage.new(region) }
+  Order { span, today: none, kept: [], coverage: Coverage.new(region), offer: none }
 }
 
 pub table RestoreError | message: Str {
@@ -117,6 +136,7 @@ pub table RestoreError | message: Str {
   outside_span         | "it holds a scene from outside its time span"
   redundant_scene      | "it's complete, but holds a scene that it doesn't need"
   missed_completion    | "it's open, but holds scenes that would have completed it"
+  wrong_offer          | "it's closed, but its delivery doesn't match its best day"
 }
 
 // Rebuilds a saved order. Fails if no order could have been in this state.
@@ -133,6 +153,7 @@ pub fn Order.restore(region: Region, span: u32, today: Date?, take scenes: List<
       and result.today == today
       and result.coverage.region == region
       and result.kept == old scenes
+      and not result.is_closed()
   }
 
   if not region.has_ordered_cell() { fail RestoreError.empty_region }
@@ -149,7 +170,7 @@ pub fn Order.restore(region: Region, span: u32, today: Date?, take scenes: List<
     fail RestoreError.missed_completion
   }
 
-  Order { span, today, kept: scenes, coverage: restored }
+  Order { span, today, kept: scenes, coverage: restored, offer: none }
 }
 
 fn coverage_on(today: Date?, scenes: [Scene], region: Region, span: u32) -> Coverage {
@@ -188,9 +209,10 @@ pub fn Order.is_complete(self) -> Bool { @coverage.is_full() }
 
 // Moves an open order on to a later day, and stops counting the scenes that are too old by then.
 pub fn Order.advance(edit self, day: Date) {
+  claim fails == (old self).is_closed()
   claim @span == old @span and @coverage.region == old @coverage.region and @kept == old @kept
   claim @is_complete() == (old self).is_complete()
-  claim if has_reached(old @today, day) or (old self).is_complete() {
+  claim if fails or has_reached(old @today, day) or (old self).is_complete() {
     identical(self, old self)
   } else {
     @today == day
@@ -198,6 +220,7 @@ pub fn Order.advance(edit self, day: Date) {
         == (old @coverage.scenes).filter(scene => days_between(scene.taken, day) <= @span)
   }
 
+  @refuse_if_closed()
   if has_reached(@today, day) or @is_complete() { return }
   proof fresh_ones_age(@today, day, @kept, @span)
   drop_too_old(edit @coverage, day, @span)
@@ -214,7 +237,9 @@ pub type RewindError = complete | later_scene(Scene)
 // Moves an open order back to an earlier day, on which the scenes that are fresh count again.
 pub fn Order.rewind(edit self, day: Date) {
   claim fails
-    == ((old self).is_complete() or any scene in old @kept { not has_reached(day, scene.taken) })
+    == ((old self).is_closed()
+      or (old self).is_complete()
+      or any scene in old @kept { not has_reached(day, scene.taken) })
   claim @span == old @span and @coverage.region == old @coverage.region and @kept == old @kept
   claim @is_complete() == (old self).is_complete()
   claim if succeeds and old @today is some(was) and days_between(day, was) > 0 {
@@ -223,6 +248,7 @@ pub fn Order.rewind(edit self, day: Date) {
     identical(self, old self)
   }
 
+  @refuse_if_closed()
   if @is_complete() { fail RewindError.complete }
   if not has_passed(@today, day) { return }
   if @kept.max_by(scene => scene.taken) is some(newest) and not has_reached(day, newest.taken) {
@@ -240,7 +266,10 @@ pub table WithdrawError | message: Str {
 
 // Takes back a scene that was added by mistake, or whose cloud mask was wrong.
 pub fn Order.withdraw(edit self, name: Str) {
-  claim succeeds == (not (old self).is_complete() and (old @kept).any(scene => scene.name == name))
+  claim succeeds
+    == (not (old self).is_closed()
+      and not (old self).is_complete()
+      and (old @kept).any(scene => scene.name == name))
   claim if fails { identical(self, old self) }
   claim if succeeds {
     @kept == (old @kept).filter(scene => scene.name != name) and @kept.size == (old @kept).size - 1
@@ -248,6 +277,7 @@ pub fn Order.withdraw(edit self, name: Str) {
 
   claim @span == old @span and @today == old @today and @coverage.region == old @coverage.region
 
+  @refuse_if_closed()
   if @is_complete() { fail WithdrawError.complete }
   if not @kept.any(scene => scene.name == name) { fail WithdrawError.not_held }
   proof without_name(name, @today, @kept, @coverage.region, @span)
@@ -267,7 +297,9 @@ pub data Unused { name: Text, reason: UnusedReason }
 // the scenes that it had no use for.
 pub fn Order.feed(edit self, scenes: [Scene]) -> List<Unused> {
   require every scene in scenes { scene.is_well_drawn() }
-  claim fails == (not (old self).is_complete() and has_conflict(old @kept, scenes))
+  claim fails
+    == ((old self).is_closed()
+      or (not (old self).is_complete() and has_conflict(old @kept, scenes)))
   claim if fails { identical(self, old self) }
   claim @span == old @span and @coverage.region == old @coverage.region
   claim every held in @kept { (old @kept).has(held) or scenes.has(held) }
@@ -287,6 +319,7 @@ pub fn Order.feed(edit self, scenes: [Scene]) -> List<Unused> {
     do_not_cover_before(@today, old @kept + scenes, @coverage.region, @span)
   }
 
+  @refuse_if_closed()
   if @is_complete() { return unused(scenes, :not_needed) }
   var (arrivals, repeats) = without_repeats(@kept, scenes)
   arrivals.sort_by(scene => scene.taken)
@@ -312,9 +345,11 @@ pub fn Order.feed(edit self, scenes: [Scene]) -> List<Unused> {
 
 // Keeps the new scenes, and settles on the first day that's covered, or else on the latest day.
 fn Order.take_in(edit self, arrivals: [Scene]) {
+  proved require not @is_closed()
   proved require not @is_complete() and have_different_names(@kept + arrivals)
   proved require every scene in arrivals { scene.is_well_drawn() }
   proved require is_oldest_first(arrivals)
+  claim succeeds
   claim every held in @kept { (old @kept + arrivals).has(held) }
   claim @is_complete() or every scene in old @kept + arrivals { @kept.has(scene) }
   claim @today == old @today

@@ -5,10 +5,11 @@ import ./order { Offer, Order, Unused }
 import ./strips { Strip, Width }
 
 pub fn summary(of: Order) -> Text {
-  claim if not of.is_complete() {
+  claim if not of.is_complete() and not of.is_closed() {
     result.ends_with(" covered, {of.coverage.counts().outstanding} outstanding\n")
   }
 
+  if of.offer is some(offer) { return offer_summary(offer, "closed") }
   day = if of.today is some(today) { "{today}" } else { "No scenes yet" }
   counts = of.coverage.counts()
   if of.is_complete() {
@@ -22,7 +23,7 @@ pub fn summary(of: Order) -> Text {
 
 // The status line that closing would give, or none if no day has a covered cell.
 pub fn best(of: Order) -> Text? {
-  if of.is_complete() { return summary(of) }
+  if of.is_complete() or of.is_closed() { return summary(of) }
   offer_summary(try of.best_offer(), "best")
 }
 
@@ -49,7 +50,7 @@ table mark(state: CellState) -> u8 {
 
 pub fn map(of: Order) -> Text {
   var drawing = ""
-  for line in of.coverage.states() {
+  for line in of.shown().states() {
     for state in line { drawing.push_char(Char(mark(state))) }
     drawing.add("\n")
   }
@@ -92,24 +93,24 @@ pub proof fn requests_add_up_to_summary(of: Order, width: Width, bridge: u32) {
     == of.coverage.counts().outstanding
 }
 
-// Lists a completed order's scenes as CSV, oldest first. An open order has no list.
+// Lists a completed or closed order's scenes as CSV, oldest first. An open order has no list.
 pub fn delivery(of: Order) -> Text? {
-  claim (result is not none) == of.is_complete()
+  claim (result is not none) == (of.is_complete() or of.is_closed())
 
   // It has one line for each of the order's scenes, and no other.
   claim if result is some(csv) {
     any listed: List<(Date, Text)> {
-      is_permutation(listed, of.coverage.scenes.map(scene => (scene.taken, scene.name)))
+      is_permutation(listed, of.shown().scenes.map(scene => (scene.taken, scene.name)))
         and (every i in 1..listed.size { listed[i - 1].0.day_number() <= listed[i].0.day_number() })
         and csv == "taken,scene\n" + listed.flat_map(((taken, name)) => "{taken},{name}\n".bytes)
     }
   }
 
-  if not of.is_complete() { return none }
-  var listed: List<(Date, Text)> = of.coverage.scenes.map(scene => (scene.taken, scene.name))
+  if not of.is_complete() and not of.is_closed() { return none }
+  var listed: List<(Date, Text)> = of.shown().scenes.map(scene => (scene.taken, scene.name))
   listed.sort()
   var csv = "taken,scene\n"
-  prove is_permutation(listed, of.coverage.scenes.map(scene => (scene.taken, scene.name)))
+  prove is_permutation(listed, of.shown().scenes.map(scene => (scene.taken, scene.name)))
   prove every i in 1..listed.size { listed[i - 1].0.day_number() <= listed[i].0.day_number() }
   for at, (taken, name) in listed {
     invariant csv == "taken,scene\n" + listed[..at].flat_map(((t, n)) => "{t},{n}\n".bytes)
@@ -131,7 +132,7 @@ fn explanation(scene: Unused) -> Text {
 // Describes what a command did to an order whose cells were in the states `before`.
 pub fn change(before: [List<CellState>], after: Order, unused: [Unused]) -> Text {
   var gained = 0, reopened = 0
-  for row, line in after.coverage.states() {
+  for row, line in after.shown().states() {
     for column, state in line {
       if state == before[row][column] { continue }
       if state == :covered { gained += 1 } else { reopened += 1 }

@@ -23,8 +23,8 @@ test "a file whose region has no ordered cell is refused" {
 }
 
 // The file of an order for the region `##` that holds these scenes, on the day June 3.
-fn file_with(scenes: [Scene]) -> Text {
-  json.encode(SavedOrder { span: 30, today: june(3), region: region("##"), scenes })
+fn file_with(scenes: [Scene], offered: List<SceneName>? = none) -> Text {
+  json.encode(SavedOrder { span: 30, today: june(3), region: region("##"), scenes, offered })
 }
 
 test "an old scene is read from an open order's file, but refused in a completed one's" {
@@ -79,9 +79,35 @@ test "a redundant scene is refused in a completed order's file, but not in an op
   expect decode(file_with([scene("a", 1, "ox"), scene("b", 1, "ox")])).coverage.scenes.size == 2
 }
 
+test "a closed order's file keeps the delivery that was offered, even if another would do" {
+  name = each("a", "b")
+  contents = file_with([scene("a", 1, "ox"), scene("b", 1, "ox")], some([name]))
+  expect decode(contents).shown().scenes == [scene(name, 1, "ox")]
+  expect decode(contents).is_closed() and encode(decode(contents)) == contents
+}
+
+test "a closed order's file is refused if its delivery couldn't have been offered" {
+  kept = [
+    scene("a", -40, "ox"),
+    scene("b", -40, "ox"),
+    scene("cloud", -40, "xx"),
+    scene("later", 3, "xo"),
+  ]
+  names = each("", "gone", "cloud", "later", "a a", "a b", "a cloud", "a later")
+  reason = "it's closed, but its delivery doesn't match its best day"
+  expect decode(file_with(kept, names.words().map(name => copy name))) fails Unreadable(e)
+    and e.reason == reason
+  expect decode(file_with([scene("a", 1, each("oo", "xx"))], some(["a"]))) fails Unreadable(e)
+    and e.reason == reason
+}
+
 test "an order reads back as it was saved" (shape: Shape, span: u32, pictures: List<Picture>) {
   var saving = Order.new(region(shape.drawing), span)
   _ = saving.feed(scenes_of(pictures))
   if each(false, true) { saving.advance(june(40)) }
+  if each(false, true) {
+    saving.close() catch _ {}
+  }
+
   expect decode(encode(saving)) == saving
 }

@@ -1,4 +1,4 @@
-// The day on which an order's scenes cover the most, and what it could deliver from that day.
+// Closing an order on the day when its scenes covered the most, and opening it again.
 part of order
 
 spec fn gaps_on(day: Date, scenes: [Scene], region: Region, span: u32) -> Int {
@@ -75,4 +75,68 @@ pub fn Order.best_offer(self) -> Offer? {
 pub fn Offer.share(self) -> Percent {
   counts = @delivery.counts()
   Percent.of_whole(counts.covered, counts.covered + counts.outstanding)
+}
+
+pub fn Order.is_closed(self) -> Bool { @offer is not none }
+
+// The cells and scenes to report, which for a closed order are those of its delivery.
+pub fn Order.shown(self) -> read Coverage {
+  if @offer is some(offer) { offer.delivery } else { @coverage }
+}
+
+pub data Closed {}
+
+pub fn Order.refuse_if_closed(self) {
+  if @is_closed() { fail Closed {} }
+}
+
+pub type CloseError = complete | already_closed | nothing_covered
+
+pub fn Order.close(edit self) {
+  claim fails
+    == ((old self).is_complete()
+      or (old self).is_closed()
+      or show_nothing(old @kept, old @coverage.region, old @span))
+  claim if fails { identical(self, old self) } else { @is_closed() }
+  claim differ_only_in_offer(self, old self)
+
+  if @is_complete() { fail CloseError.complete }
+  if @is_closed() { fail CloseError.already_closed }
+  offer = @best_offer() else fail CloseError.nothing_covered
+  @offer = offer
+}
+
+pub data NotClosed {}
+
+pub fn Order.resume(edit self) {
+  claim succeeds == (old self).is_closed()
+  claim not @is_closed() and differ_only_in_offer(self, old self)
+
+  if not @is_closed() { fail NotClosed {} }
+  @offer = none
+}
+
+pub spec fn differ_only_in_offer(a: Order, b: Order) -> Bool {
+  a.span == b.span and a.today == b.today and a.kept == b.kept and identical(a.coverage, b.coverage)
+}
+
+// Closes a restored order with the delivery that was saved, so that a later release can't choose
+// another. Fails if those scenes couldn't have been offered.
+pub fn Order.restore_offer(edit self, chosen: [Scene]) {
+  proved require not @is_closed() and every scene in chosen { @kept.has(scene) }
+  claim succeeds
+    == (not @is_complete()
+      and any day: Date { is_offer(day, chosen, @kept, @coverage.region, @span) })
+  claim if succeeds { @offer is some(offer) and offer.delivery.scenes == chosen }
+  claim differ_only_in_offer(self, old self)
+
+  if @is_complete() { fail RestoreError.wrong_offer }
+  best = best_day(@kept, @coverage.region, @span) else fail RestoreError.wrong_offer
+  if not chosen.all(scene => is_fresh(scene, best.day, @span)) { fail RestoreError.wrong_offer }
+  restored = coverage_on(best.day, chosen, @coverage.region, @span)
+  if restored.counts().outstanding != best.outstanding or not restored.needs_all() {
+    fail RestoreError.wrong_offer
+  }
+
+  @offer = Offer { day: best.day, delivery: restored }
 }
