@@ -90,20 +90,39 @@ pub fn Order.refuse_if_closed(self) {
   if @is_closed() { fail Closed {} }
 }
 
-pub type CloseError = complete | already_closed | nothing_covered
+// `too_little` holds the best day's share.
+pub type CloseError = complete | already_closed | nothing_covered | too_little(Percent)
 
-pub fn Order.close(edit self) {
+pub fn Order.close(edit self, at_least: Percent) {
   claim fails
     == ((old self).is_complete()
       or (old self).is_closed()
-      or show_nothing(old @kept, old @coverage.region, old @span))
-  claim if fails { identical(self, old self) } else { @is_closed() }
+      or never_reach(at_least, old @kept, old @coverage.region, old @span))
+  claim if fails {
+    identical(self, old self)
+  } else {
+    @offer is some(offer) and reaches(at_least, offer.delivery.scenes, @coverage.region)
+  }
+
   claim differ_only_in_offer(self, old self)
 
   if @is_complete() { fail CloseError.complete }
   if @is_closed() { fail CloseError.already_closed }
   offer = @best_offer() else fail CloseError.nothing_covered
+  share = offer.share()
+  if share.hundredths < at_least.hundredths { fail CloseError.too_little(share) }
   @offer = offer
+}
+
+// The scenes cover some of the ordered cells, and no less than this share of them.
+spec fn reaches(share: Percent, scenes: [Scene], region: Region) -> Bool {
+  ordered = gaps_left([], region)
+  covered = ordered - gaps_left(scenes, region)
+  covered > 0 and covered * 10_000 >= share.hundredths * ordered
+}
+
+spec fn never_reach(share: Percent, scenes: [Scene], region: Region, span: u32) -> Bool {
+  every day: Date { not reaches(share, fresh_on(day, scenes, span), region) }
 }
 
 pub data NotClosed {}

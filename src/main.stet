@@ -8,6 +8,7 @@ import ./order {
   CloseError, Closed, Conflict, NotClosed, Order, RewindError, Unused, WithdrawError,
 }
 import ./parse
+import ./percent { Percent }
 import ./report
 import ./saved
 import ./strips { Width }
@@ -19,7 +20,7 @@ type Command =
   | advance(order: cli.File, date: Date)  // move on to a day that had no pass
   | rewind(order: cli.File, date: Date)  // go back to an earlier day, after a wrong date
   | withdraw(order: cli.File, scene: Text)  // take back a scene that was wrong
-  | close(order: cli.File)  // settle for the day when the most cells were covered
+  | close(order: cli.File, Close)  // settle for the day when the most cells were covered
   | resume(order: cli.File)  // open a closed order again
   | status(order: cli.File)  // count the covered and outstanding cells
   | best(order: cli.File)  // count them on the day when the most were covered
@@ -33,6 +34,10 @@ data New {
   days: u32 = 30,  // the most days between any two pictures
 }
 
+data Close {
+  at_least: Percent?,  // refuse if less than this share of the cells is covered
+}
+
 data Strips {
   width: Width = 10,  // the most columns in a strip
   bridge: u32 = 0,    // run a strip on through up to N rows that have no gap
@@ -41,6 +46,7 @@ data Strips {
 
 Command is cli.Cli
 New is cli.Cli
+Close is cli.Cli { at_least as "--at-least PERCENT" }
 Strips is cli.Cli { on as "--on DATE" }
 
 // A command that can't be done, and the reason to give the user. It has changed nothing.
@@ -145,15 +151,16 @@ fn withdraw(file: cli.File, name: Str) -> Text {
   }
 }
 
-fn close(file: cli.File) -> Text {
+fn close(file: cli.File, at_least: Percent) -> Text {
   change(file, (edit current) => {
-    current.close()
+    current.close(at_least)
     []
   }) catch CloseError(reason) {
     why: Text = match reason {
       :complete => "the order is complete"
       :already_closed => "the order is already closed"
-      :nothing_covered => "no day has a covered cell"
+      :nothing_covered => "no day has a covered cell (0.00%)"
+      :too_little(share) => "the best day covers {share}%, which is less than {at_least}%"
     }
 
     fail Refused { message: "can't close: {why}" }
@@ -183,11 +190,11 @@ fn run(command: Command) -> Text {
 
   // Only `resume` saves an order that was closed, and only `close` saves one that is.
   claim before saved.encode(now) {
-    (command is :close(_)) == now.is_closed()
+    (command is :close(_, _)) == now.is_closed()
       and (command is :new(_, _, _)
         or (last decode returned was
           and (command is :resume(_)) == was.is_closed()
-          and if command is :close(_) | :resume(_) { order.differ_only_in_offer(was, now) }))
+          and if command is :close(_, _) | :resume(_) { order.differ_only_in_offer(was, now) }))
   }
 
   match command {
@@ -200,7 +207,7 @@ fn run(command: Command) -> Text {
     :advance(file, day) => advance(file, day)
     :rewind(file, day) => rewind(file, day)
     :withdraw(file, name) => withdraw(file, name)
-    :close(file) => close(file)
+    :close(file, options) => close(file, options.at_least else Percent { hundredths: 0 })
     :resume(file) => resume(file)
     :status(file) => report.summary(load(file))
     :best(file) => report.best(load(file))

@@ -242,6 +242,26 @@ test "an order is closed on its best day, and resumed for a late mask" with scen
   })
 }
 
+test "an order isn't closed on less than the share that was asked for" with scenarios {
+  with_order(() => {
+    write_file("o", wet_season)
+    for (asked, shown) in [("66.67", "66.67"), ("66.7", "66.70"), ("100", "100.00")] {
+      message = "can't close: the best day covers 66.66%, which is less than {shown}%"
+      expect_failure("close o --at-least {asked}", 1, message)
+    }
+
+    for wrong in ["66.660", "100.01", "-1", "66%", "most", ""] {
+      expect run_command("close o --at-least {wrong}").exit_code == 2
+      expect read_file("o") == wet_season
+    }
+
+    expect output("close o --at-least {each("66.66", "66.6", "0")}")
+      == "4 cells newly covered, 1 reopened\n"
+        + "2026-07-01: closed, 4 of 6 cells covered (66.66%) by 2 scenes, 2 outstanding\n"
+        + "taken,scene\n2026-06-01,west\n2026-07-01,east\n"
+  })
+}
+
 test "of two days that cover as much, an order is closed on the earlier" with scenarios {
   with_order(() => {
     _ = output("new p -", "####")
@@ -282,9 +302,9 @@ test "a closed order refuses strips and every change, even one that would do not
 test "only an open order with a covered cell is closed, and only a closed one is resumed"
     with scenarios {
   with_order(() => {
-    expect_failure("close o", 1, "can't close: no day has a covered cell")
+    expect_failure("close o", 1, "can't close: no day has a covered cell (0.00%)")
     _ = output("add o cloud")
-    expect_failure("close o", 1, "can't close: no day has a covered cell")
+    expect_failure("close o", 1, "can't close: no day has a covered cell (0.00%)")
     expect_failure("resume o", 1, "can't resume: the order isn't closed")
     _ = output("add o west east south")
     expect_failure("close o", 1, "can't close: the order is complete")

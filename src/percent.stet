@@ -7,6 +7,20 @@ pub Percent is Shown {
   fn text(self) -> Text { "{@hundredths / 100}.{(@hundredths % 100).zero_pad(2)}" }
 }
 
+pub Percent is FromText {
+  misfit = "must be from 0 to 100, with at most two decimals"
+
+  // A Decimal would also take `+99`, `1e1` and `99.500`.
+  fn read(text: Str) -> Percent? {
+    (digits, after_point) = text.cut('.')
+    whole = try digits.parse_digits(10)
+    decimals = after_point else "0"
+    if whole > 100 or not 1 <= decimals.size <= 2 { return none }
+    fraction = try decimals.pad_end(2, '0').parse_digits(10)
+    Percent { hundredths: try Hundredths.of(whole * 100 + fraction) }
+  }
+}
+
 // Rounds down, so that a share is never overstated.
 pub fn Percent.of_whole(part: Int, whole: Int) -> Percent {
   require 0 <= part <= whole, whole > 0

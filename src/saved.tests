@@ -1,3 +1,4 @@
+import ./percent { Percent }
 import ./samples { Picture, Shape, june, region, scene, scenes_of }
 
 const first_release = `{"span":30,"today":"2026-06-03","region":{"rows":["##"]},"scenes":[`
@@ -106,7 +107,7 @@ test "an order reads back as it was saved" (shape: Shape, span: u32, pictures: L
   _ = saving.feed(scenes_of(pictures))
   if each(false, true) { saving.advance(june(40)) }
   if each(false, true) {
-    saving.close() catch _ {}
+    saving.close(Percent { hundredths: 0 }) catch _ {}
   }
 
   expect decode(encode(saving)) == saving
