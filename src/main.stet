@@ -52,6 +52,8 @@ Strips is cli.Cli { on as "--on DATE" }
 // A command that can't be done, and the reason to give the user. It has changed nothing.
 data Refused { message: Text }
 
+const closed_message = "the order is closed (resume opens it again)"
+
 // An order's file is only ever written by these two.
 claim never uses files except [files.read, create, change]
 
@@ -108,11 +110,25 @@ fn read_input<T: Owned>(file: cli.FileOrDash, reader: fn(Str) -> T fails parse.M
 // A mistyped year would age every scene. The one day's grace is for time zones.
 fn is_in_future(day: Date) -> Bool { time.days_between(time.date(Clock.now()), day) > 1 }
 
-fn add(file: cli.File, scene_files: [cli.FileOrDash]) -> Text {
+// For input that's refused before the order is read. Correcting it won't help if that's closed.
+fn also_if_closed(file: cli.File, message: Str) -> Refused {
+  current = load(file) catch _ { return Refused { message } }
+  Refused { message: if current.is_closed() { "{message}, and {closed_message}" } else { message } }
+}
+
+fn read_feed(scene_files: [cli.FileOrDash]) -> List<Scene> {
   var scenes = List<Scene>()
   for scene_file in scene_files { scenes.append(read_input(scene_file, parse.scenes)) }
   if scenes.max_by(scene => scene.taken) is some(newest) and is_in_future(newest.taken) {
     fail Refused { message: "scene {newest.name} is dated {newest.taken}, which is in the future" }
+  }
+
+  scenes
+}
+
+fn add(file: cli.File, scene_files: [cli.FileOrDash]) -> Text {
+  scenes = read_feed(scene_files) catch Refused(refused) {
+    fail also_if_closed(file, refused.message)
   }
 
   change(file, (edit current) => current.feed(scenes)) catch Conflict(conflict) {
@@ -121,7 +137,7 @@ fn add(file: cli.File, scene_files: [cli.FileOrDash]) -> Text {
 }
 
 fn advance(file: cli.File, day: Date) -> Text {
-  if is_in_future(day) { fail Refused { message: "{day} is in the future" } }
+  if is_in_future(day) { fail also_if_closed(file, "{day} is in the future") }
   change(file, (edit current) => {
     current.advance(day)
     []
@@ -229,7 +245,7 @@ fn main() -> u8 {
   output = run(command) catch e {
     return match e {
       Refused(refused) => io.report(1, "clearsky: {system.unquoted_line(refused.message)}")
-      Closed(_) => io.report(1, "clearsky: the order is closed (resume opens it again)")
+      Closed(_) => io.report(1, "clearsky: {system.unquoted_line(closed_message)}")
       io.Error(failure) => io.report(2, "clearsky: {failure}")
     }
   }

@@ -299,6 +299,19 @@ test "a closed order refuses strips and every change, even one that would do not
   })
 }
 
+test "a closed order says so even if the command has a mistake too" with scenarios {
+  with_order(() => {
+    _ = output("add o west")
+    _ = output("close o")
+    expect_failure("advance o 2202-07-03", 1, "2202-07-03 is in the future, and {is_closed}")
+    future = "scene f is dated 2202-07-03, which is in the future"
+    expect_failure("add o -", 1, "{future}, and {is_closed}", "scene f 2202-07-03 0 0\no")
+    expect_failure("add o -", 1, "-:1: expected: scene NAME DATE COLUMN ROW, and {is_closed}", "oo")
+    expect_failure("add o gone", 2, `"gone": no such file or folder`)
+    expect_failure("advance gone 2202-07-03", 1, "2202-07-03 is in the future")
+  })
+}
+
 test "only an open order with a covered cell is closed, and only a closed one is resumed"
     with scenarios {
   with_order(() => {
