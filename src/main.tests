@@ -429,6 +429,27 @@ test "two commands at once act as if one ran after the other" with scenarios {
   })
 }
 
+test "closing and resuming take their turn with other commands" with scenarios {
+  set_time_limit(120s)
+  starts_closed = each(false, true)
+  first = each("close o", "resume o")
+  second = each("close o", "resume o", "add o east", "add o east south", "withdraw o w", "best o")
+  with_order(() => {
+    _ = output("add o west")
+    if starts_closed { _ = output("close o") }
+    check_concurrent(first, second)
+  })
+}
+
+test "whatever fails, an order is closed or open" with scenarios {
+  command = each("close o", "resume o")
+  with_order(() => {
+    write_file("o", wet_season)
+    if command == "resume o" { _ = output("close o") }
+    check_all_or_nothing(command)
+  })
+}
+
 test "whatever fails, the order is the old one or the new one" with scenarios {
   command = each("new p wood", "add o west", "add o west east south", "advance o 2020-07-02")
   with_order(() => check_all_or_nothing(command))
@@ -510,6 +531,11 @@ fn Model.map(self) -> Text {
   drawing.map(row => "{row.utf8_lossy()}\n").join("")
 }
 
+fn changed_cells(gaps_before: Set<(Int, Int)>, gaps_after: Set<(Int, Int)>) -> Text {
+  gained = gaps_before.difference(gaps_after).size.with_noun("cell", "cells")
+  "{gained} newly covered, {gaps_after.difference(gaps_before).size} reopened\n"
+}
+
 // Takes the step in the model and in the tool, and compares what it says about scenes and cells.
 fn take_step(edit model: Model, step: Step) {
   before = model.gaps()
@@ -540,10 +566,7 @@ fn take_step(edit model: Model, step: Step) {
   outcome = run_command(command, input: passes.map(pass => pass.text()).join(""))
   expect outcome.exit_code == if skipped is none { 1 } else { 0 }
   if skipped is some(lines) {
-    gained = before.difference(model.gaps()).size.with_noun("cell", "cells")
-    reopened = model.gaps().difference(before).size
-    expected =
-      lines.map(line => "{line}\n").join("") + "{gained} newly covered, {reopened} reopened\n"
+    expected = lines.map(line => "{line}\n").join("") + changed_cells(before, model.gaps())
     expect outcome.stdout == expected + output("status p") + run_command("deliver p").stdout
   }
 }
@@ -576,6 +599,66 @@ test "what the commands print agrees with a model" (shape: Shape, steps: Steps) 
       break
     }
   })
+}
+
+// The same order on the earliest of its days that has the fewest gaps. That's day 0, before any
+// scene, if no day has a covered cell.
+fn Model.at_best(self) -> Model {
+  var best = Model { ..self, today: 0 }
+  for today in 1..=@today {
+    tried = Model { ..self, today }
+    if tried.gaps().size < best.gaps().size { best = tried }
+  }
+
+  best
+}
+
+test "closing agrees with a model, and resuming leaves no trace" (
+  shape: Shape,
+  passes: Passes,
+  more: Passes,
+  steps: Steps,
+) with scenarios {
+  set_time_limit(120s)
+  with_order(() => {
+    _ = output("new p - --days 2", shape.drawing.replace(" ", "\n"))
+    var model = Model { area: region(shape.drawing) }
+    for step in [Step.add(passes), Step.add(more)] + steps {
+      take_step(edit model, step)
+      if model.gaps().is_empty() { break }
+      close_and_resume(model)
+    }
+  })
+}
+
+fn close_and_resume(model: Model) {
+  (file, status) = (read_file("p"), output("status p"))
+  best = model.at_best()
+  if best.today == 0 {
+    expect run_command("close p").exit_code == 1 and read_file("p") == file
+    return
+  }
+
+  preview = output("best p")
+  printed = output("close p")
+  listed = output("deliver p")
+  delivered = best.fresh().filter(pass => listed.contains("\n{june(pass.day)},{pass.name}\n"))
+  expect listed.lines().size == 1 + delivered.size
+  expect Model { ..best, held: delivered }.gaps() == best.gaps()
+  for spare in delivered {
+    expect Model { ..best, held: delivered.filter(pass => pass != spare) }.gaps() != best.gaps()
+  }
+
+  (ordered, left) = (marked(model.area.rows, '#').size, best.gaps().size)
+  share = (F64((ordered - left) * 10_000 / ordered) / 100.0).to_fixed(2)
+  scenes = delivered.size.with_noun("scene", "scenes")
+  counts = "{ordered - left} of {ordered} cells covered ({share}%) by {scenes}, {left} outstanding"
+  closed = "{june(best.today)}: closed, {counts}\n"
+  expect preview == "{june(best.today)}: best, {counts}\n"
+  expect printed == changed_cells(model.gaps(), best.gaps()) + closed + listed
+  expect output("status p") == closed and output("map p") == best.map()
+  expect output("resume p") == changed_cells(best.gaps(), model.gaps()) + status
+  expect read_file("p") == file
 }
 
 test "a date that's too late is undone without a trace" (

@@ -247,6 +247,40 @@ test "the best day is the one that's found by trying them all" (
   expect best_day(model.history.map(((_, shot)) => shot), model.area, span) == expected
 }
 
+// This knows nothing of days. It tries every set of the pictures.
+test "no set of a closed order's scenes that fits its span covers more than its delivery" (
+  shape: Shape,
+  span: ShortSpan,
+  pictures: Dated,
+) {
+  area = region(shape.drawing)
+  scenes = List.filled_by(pictures.size, at => pictures[at].1.scene("s{at}", pictures[at].0))
+  var order = fed(shape.drawing, scenes, span)
+  if order.is_complete() { return }
+  var fewest = gaps(area, []).size
+  for bits in 0..(1 << scenes.size) {
+    var chosen = List<Scene>()
+    for at, shot in scenes {
+      if ((bits >> at) & 1) == 1 { chosen.push(shot) }
+    }
+
+    if fit(chosen, span) { fewest = min(fewest, gaps(area, chosen).size) }
+  }
+
+  if fewest == gaps(area, []).size {
+    expect order.close(Percent { hundredths: 0 }) fails :nothing_covered
+    return
+  }
+
+  order.close(Percent { hundredths: 0 })
+  expect fit(order.shown().scenes, span) and gaps(area, order.shown().scenes).size == fewest
+  expect not order.is_complete()
+}
+
+fn fit(scenes: [Scene], span: u32) -> Bool {
+  scenes.all(a => scenes.all(b => days_between(a.taken, b.taken) <= span))
+}
+
 test "the offer prefers wide scenes and then newer ones, of those that are fresh on the best day" {
   order = fed("#####", [
     scene("stale", -40, "oooxx"),
