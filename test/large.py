@@ -4,6 +4,8 @@
 Its answers are compared with a model that keeps each row of cells as the bits of a number.
 """
 import datetime
+import filecmp
+import json
 import os
 import random
 import resource
@@ -55,6 +57,28 @@ def check_strips(missing):
     assert not any(missing)
 
 
+def check_closing(today):
+    def fresh(day):
+        return [name for name in scenes if day - 30 <= scenes[name][0] <= day]
+
+    def count(rows):
+        return sum(bin(row).count("1") for row in rows)
+
+    outstanding, best = min((count(gaps(fresh(day))), day) for day in range(today + 1))
+    shutil.copy("order", "closed")
+    run("close", "closed")
+    delivered = [name for _, name in records(run("deliver", "closed"))]
+    assert set(delivered) <= set(fresh(best)) and count(gaps(delivered)) == outstanding
+    assert all(count(gaps(set(delivered) - {name})) > outstanding for name in delivered)
+    covered = SIDE**2 - outstanding
+    assert run("status", "closed") == (
+        f"{datetime.date(2020, 3, 1) + datetime.timedelta(best)}: closed, {covered} of {SIDE**2} cells covered "
+        f"({covered * 10_000 // SIDE**2 / 100:.2f}%) by {len(delivered)} scenes, {outstanding} outstanding\n"
+    )
+    run("resume", "closed")
+    assert filecmp.cmp("order", "closed", shallow=False)
+
+
 with open("region", "w") as file:
     file.write(("#" * SIDE + "\n") * SIDE)
 run("new", "order", "region")
@@ -80,6 +104,8 @@ for week in range(12):
     outstanding = sum(bin(row).count("1") for row in missing)
     assert f"{date}: {SIDE**2 - outstanding} of {SIDE**2} cells covered, {outstanding} " in printed, printed
     check_strips(missing)
+    if week == 5:
+        check_closing(day)
 
 assert week >= 6 and f"{date}: complete" in printed, printed
 delivered = [name for _, name in records(run("deliver", "order"))]
@@ -138,6 +164,26 @@ def seconds_to_correct(order):
 # Nor must loading the order that keeps those days, or going through them again.
 one_day, many_days = seconds_to_correct("rush"), seconds_to_correct("backlog")
 assert many_days < 10 * one_day + 0.5, (one_day, many_days)
+
+
+def seconds_to_close(days):
+    """Closes and resumes an order of a million cells, whose 60,000 scenes each show a new one."""
+    dates = [str(datetime.date(1930, 1, 1) + datetime.timedelta(n * days // 60_000)) for n in range(60_000)]
+    kept = [dict(name=f"s{n}", taken=date, left=n % SIDE, top=n // SIDE, mask=["o"]) for n, date in enumerate(dates)]
+    with open("history", "w") as file:
+        json.dump(dict(span=14_999, today=dates[-1], region=dict(rows=["#" * SIDE] * SIDE), scenes=kept), file)
+    covered = 60_000 if days == 1 else 30_000
+    before = resource.getrusage(resource.RUSAGE_CHILDREN).ru_utime
+    assert run("best", "history").startswith(f"{dates[covered - 1]}: best, {covered} of ")
+    run("close", "history")
+    assert len(records(run("deliver", "history"))) == covered
+    run("resume", "history")
+    return resource.getrusage(resource.RUSAGE_CHILDREN).ru_utime - before
+
+
+# Finding the best day mustn't cost a look at each cell, or at each fresh scene, for every day.
+one_day, many_days = seconds_to_close(1), seconds_to_close(30_000)
+assert many_days < 3 * one_day + 0.5, (one_day, many_days)
 
 # A command whose reader has gone is still done, and ends as other tools do.
 reader, writer = os.pipe()
