@@ -32,15 +32,46 @@ fn best_day(scenes: [Scene], region: Region, span: u32) -> BestDay? {
   oldest_first = scenes.sorted_by(scene => scene.taken)
   var fresh = Window.new(region, oldest_first)
   var best: Date? = none, fewest = fresh.outstanding()
-  for scene in oldest_first {
+  proof nothing_is_unbeaten(oldest_first[..0], region, span)
+  for at, scene in oldest_first {
+    invariant fresh.region == region and fresh.scenes == oldest_first and fresh.end == at
+    invariant every i in 0..fresh.start {
+      days_between(oldest_first[i].taken, oldest_first[at - 1].taken) > span
+    }
+
+    invariant is_unbeaten(fewest, best, oldest_first[..at], region, span)
+    invariant if best is some(day) {
+      gaps_on(day, scenes, region, span) <= fewest < gaps_left([], region)
+        and any earlier in oldest_first[..at] { earlier.taken == day }
+    } else {
+      fewest == gaps_left([], region)
+    }
+
     fresh.add_next()
-    while not is_fresh(oldest_first[fresh.start], scene.taken, span) { fresh.drop_first() }
+    while not is_fresh(oldest_first[fresh.start], scene.taken, span) {
+      invariant fresh.region == region and fresh.scenes == oldest_first
+      invariant fresh.start <= at and fresh.end == at + 1
+      invariant every i in 0..fresh.start {
+        days_between(oldest_first[i].taken, scene.taken) > span
+      }
+
+      fresh.drop_first()
+    }
+
+    proof one_more_scene(oldest_first, fresh.start, at, fewest, best, region, span)
     if fresh.outstanding() < fewest {
+      proof fewer_leave_more_gaps(
+        oldest_first[fresh.start..at + 1],
+        fresh_on(scene.taken, scenes, span),
+        region,
+      )
       best = scene.taken
       fewest = fresh.outstanding()
     }
   }
 
+  proof sorting_keeps_the_gaps(oldest_first, scenes, region, span)
+  prove is_unbeaten(fewest, best, scenes, region, span)
   BestDay { day: try best, outstanding: fewest }
 }
 
@@ -57,6 +88,40 @@ spec fn is_offer(day: Date, chosen: [Scene], kept: [Scene], region: Region, span
     and are_all_needed(chosen, region)
 }
 
+// What the customer and the desk are promised of a closed order, whatever the best day's rule is.
+pub proof fn closed_order_offers_the_most(order: Order, chosen: [Scene]) {
+  require order.is_closed(), every scene in chosen { order.kept.has(scene) }
+  require every a in chosen {
+    every b in chosen { a.taken.day_number() - b.taken.day_number() <= order.span }
+  }
+
+  spec delivered = order.shown().scenes
+  claim not order.is_complete() and not covers(delivered, order.coverage.region)
+  claim order.shown().region == order.coverage.region
+  claim are_all_needed(delivered, order.coverage.region)
+  claim every a in delivered {
+    order.kept.has(a)
+      and every b in delivered { a.taken.day_number() - b.taken.day_number() <= order.span }
+  }
+
+  claim gaps_left(delivered, order.coverage.region) <= gaps_left(chosen, order.coverage.region)
+
+  open_order_has_nothing_to_deliver(order, delivered)
+  if newest_day(chosen) is some(day) {
+    fewer_leave_more_gaps(chosen, fresh_on(day, order.kept, order.span), order.coverage.region)
+  }
+}
+
+// The delivery shows just the cells that are covered on the best day, and not merely as many.
+pub proof fn offer_loses_no_cell(order: Order, offer: Offer) {
+  require order.offer is some(held) and identical(held, offer)
+
+  spec fresh = fresh_on(offer.day, order.kept, order.span)
+  claim show_all_of(offer.delivery.scenes, fresh, order.coverage.region)
+
+  compare_gaps(fresh, offer.delivery.scenes, order.coverage.region)
+}
+
 // Returns none if no day has a covered cell.
 pub fn Order.best_offer(self) -> Offer? {
   claim (result is none) == show_nothing(@kept, @coverage.region, @span)
@@ -68,11 +133,17 @@ pub fn Order.best_offer(self) -> Offer? {
 
   best = try best_day(@kept, @coverage.region, @span)
   var chosen = coverage_on(best.day, @kept, @coverage.region, @span)
+  spec fresh = chosen.scenes
   delivery.narrow(edit chosen)
+  proof compare_gaps(chosen.scenes, fresh, @coverage.region)
   Offer { day: best.day, delivery: chosen }
 }
 
 pub fn Offer.share(self) -> Percent {
+  spec ordered = gaps_left([], @delivery.region)
+  spec covered = ordered - gaps_left(@delivery.scenes, @delivery.region)
+  claim result.hundredths * ordered <= covered * 10_000 < (result.hundredths + 1) * ordered
+
   counts = @delivery.counts()
   Percent.of_whole(counts.covered, counts.covered + counts.outstanding)
 }
@@ -110,6 +181,9 @@ pub fn Order.close(edit self, at_least: Percent) {
   if @is_closed() { fail CloseError.already_closed }
   offer = @best_offer() else fail CloseError.nothing_covered
   share = offer.share()
+  proof best_share_is_the_limit(at_least, offer.day, @kept, @coverage.region, @span)
+  prove reaches(at_least, offer.delivery.scenes, @coverage.region)
+    == (share.hundredths >= at_least.hundredths)
   if share.hundredths < at_least.hundredths { fail CloseError.too_little(share) }
   @offer = offer
 }
@@ -151,8 +225,10 @@ pub fn Order.restore_offer(edit self, chosen: [Scene]) {
 
   if @is_complete() { fail RestoreError.wrong_offer }
   best = best_day(@kept, @coverage.region, @span) else fail RestoreError.wrong_offer
+  proof best_day_is_unique(best.day, @kept, @coverage.region, @span)
   if not chosen.all(scene => is_fresh(scene, best.day, @span)) { fail RestoreError.wrong_offer }
   restored = coverage_on(best.day, chosen, @coverage.region, @span)
+  prove restored.scenes == chosen
   if restored.counts().outstanding != best.outstanding or not restored.needs_all() {
     fail RestoreError.wrong_offer
   }

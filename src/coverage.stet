@@ -1,4 +1,6 @@
 // Which cells of a region some scenes show clear. It knows nothing about dates.
+part proofs/coverage
+
 import ./grid { Region, Scene, have_different_names }
 
 pub type CellState = unordered | outstanding | covered
@@ -43,8 +45,18 @@ pub spec fn covers(scenes: [Scene], region: Region) -> Bool {
   }
 }
 
+// The scenes show every ordered cell clear that the others do.
+pub spec fn show_all_of(scenes: [Scene], others: [Scene], region: Region) -> Bool {
+  every row, line in region.rows {
+    every column in 0..line.size {
+      if region.has(column, row) and is_shown(others, column, row) { is_shown(scenes, column, row) }
+    }
+  }
+}
+
 // The number of ordered cells that none of the scenes shows clear.
 pub spec fn gaps_left(scenes: [Scene], region: Region) -> Int {
+  opaque
   range_list(0, region.rows.size).sum(row => gaps_left_in_row(scenes, region, row))
 }
 
@@ -180,8 +192,12 @@ pub fn Coverage.counts(self) -> Counts {
   claim result.covered + result.outstanding
     == @region.rows.sum(line => line.bytes.count(byte => byte == '#'))
   claim result.outstanding == @states().sum(line => line.count(state => state == :outstanding))
+  claim result.outstanding == gaps_left(@scenes, @region)
+  claim result.covered + result.outstanding == gaps_left([], @region)
 
   states = @states()
+  proof states_count_the_gaps(states, @scenes, @region)
+  proof all_cells_are_gaps_at_first(@region)
   Counts {
     covered: states.sum(line => line.count(state => state == :covered)),
     outstanding: states.sum(line => line.count(state => state == :outstanding)),
@@ -240,14 +256,14 @@ pub fn Coverage.needs_all(self) -> Bool {
 pub fn Coverage.drop_redundant(edit self, rank: pure fn(Scene) -> Int) {
   claim @region == old @region
   claim every scene in @scenes { (old @scenes).has(scene) }
-  claim if covers(old @scenes, @region) { covers(@scenes, @region) }
+  claim show_all_of(@scenes, old @scenes, @region)
   claim if have_different_names(old @scenes) { have_different_names(@scenes) }
   claim are_all_needed(@scenes, @region)
 
   spec before = @scenes
   @scenes.sort_by(rank)
   for at in reverse 0..@scenes.size {
-    invariant if covers(before, @region) { covers(@scenes, @region) }
+    invariant show_all_of(@scenes, before, @region)
     invariant every later in at..@scenes.size { is_needed(@scenes[later], @scenes, @region) }
 
     if @needs(@scenes[at]) { continue }
@@ -347,5 +363,6 @@ pub fn Window.drop_first(edit self) {
 pub fn Window.outstanding(self) -> Int {
   claim result == gaps_left(@scenes[@start..@end], @region)
 
+  proof looks_count_the_gaps(@looks, @scenes[@start..@end], @region)
   @gaps
 }

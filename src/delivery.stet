@@ -1,12 +1,13 @@
 // Picks a small set of scenes to deliver. The search here only ranks them, so a mistake
 // in it can make the set larger, but can't leave a hole.
-import ./coverage { Coverage, are_all_needed, covers }
+import ./coverage { Coverage, are_all_needed, covers, show_all_of }
 import ./grid { have_different_names }
 
 // Leaves only the scenes to deliver.
 pub fn narrow(edit held: Coverage) {
   claim held.region == old held.region
   claim every scene in held.scenes { (old held.scenes).has(scene) }
+  claim show_all_of(held.scenes, old held.scenes, held.region)
   claim if covers(old held.scenes, held.region) { covers(held.scenes, held.region) }
   claim if have_different_names(old held.scenes) { have_different_names(held.scenes) }
   claim are_all_needed(held.scenes, held.region)

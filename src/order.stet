@@ -1,8 +1,11 @@
 // An order's life: scenes arrive and days pass, until those that are fresh on some day cover it.
-part closing, proofs/order
+part closing, proofs/closing, proofs/order
 
 import time { Date, days_between }
-import ./coverage { Coverage, Window, are_all_needed, covers, gaps_left }
+import ./coverage {
+  Coverage, Window, are_all_needed, compare_gaps, covers, fewer_leave_more_gaps, gaps_left,
+  no_gap_means_covered, show_all_of,
+}
 import ./delivery
 import ./grid { Region, Scene, have_different_names }
 import ./percent { Percent }
@@ -98,6 +101,7 @@ pub proof fn complete_order_is_clear_and_fits_its_span(order: Order) {
   require order.is_complete()
 
   claim not order.coverage.scenes.is_empty() and order.kept == order.coverage.scenes
+  claim order.shown().scenes == order.kept
   claim covers(order.coverage.scenes, order.coverage.region)
   claim every a in order.coverage.scenes {
     every b in order.coverage.scenes { a.taken.day_number() - b.taken.day_number() <= order.span }
@@ -188,6 +192,8 @@ fn ever_cover(scenes: [Scene], region: Region, span: u32) -> Bool {
   proved require region.has_ordered_cell()
   claim result == not never_cover(scenes, region, span)
 
+  proof gaps_tell_the_covered_days(scenes, region, span)
+  proof no_gap_means_covered([], region)
   best_day(scenes, region, span) is some(best) and best.outstanding == 0
 }
 

@@ -9,6 +9,11 @@ pub fn summary(of: Order) -> Text {
     result.ends_with(" covered, {of.coverage.counts().outstanding} outstanding\n")
   }
 
+  claim if of.offer is some(offer) {
+    result.starts_with("{offer.day}: closed, {of.shown().counts().covered} of ")
+      and result.ends_with(", {of.shown().counts().outstanding} outstanding\n")
+  }
+
   if of.offer is some(offer) { return offer_summary(offer, "closed") }
   day = if of.today is some(today) { "{today}" } else { "No scenes yet" }
   counts = of.coverage.counts()

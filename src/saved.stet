@@ -70,5 +70,16 @@ pub proof fn reads_back(saving: Order) {
   claim decode(encode(saving)).coverage.scenes == saving.coverage.scenes
   claim decode(encode(saving)).is_closed() == saving.is_closed()
   claim decode(encode(saving)).offer?.day == saving.offer?.day
-  claim decode(encode(saving)).shown().scenes == saving.shown().scenes
+  claim decode(encode(saving)).offer?.delivery.scenes == saving.offer?.delivery.scenes
+
+  if saving.offer is some(offer) {
+    names = offer.delivery.scenes.map(scene => copy scene.name)
+    prove every name in names {
+      any scene in saving.kept { scene.name == name }
+    }
+
+    prove scenes_named(names, saving.kept) succeeds
+    prove every at, scene in offer.delivery.scenes { scenes_named(names, saving.kept)[at] == scene }
+    prove scenes_named(names, saving.kept) == offer.delivery.scenes
+  }
 }
