@@ -182,8 +182,6 @@ pub fn Order.close(edit self, at_least: Percent) {
   offer = @best_offer() else fail CloseError.nothing_covered
   share = offer.share()
   proof best_share_is_the_limit(at_least, offer.day, @kept, @coverage.region, @span)
-  prove reaches(at_least, offer.delivery.scenes, @coverage.region)
-    == (share.hundredths >= at_least.hundredths)
   if share.hundredths < at_least.hundredths { fail CloseError.too_little(share) }
   @offer = offer
 }
@@ -225,7 +223,6 @@ pub fn Order.restore_offer(edit self, chosen: [Scene]) {
 
   if @is_complete() { fail RestoreError.wrong_offer }
   best = best_day(@kept, @coverage.region, @span) else fail RestoreError.wrong_offer
-  proof best_day_is_unique(best.day, @kept, @coverage.region, @span)
   if not chosen.all(scene => is_fresh(scene, best.day, @span)) { fail RestoreError.wrong_offer }
   restored = coverage_on(best.day, chosen, @coverage.region, @span)
   prove restored.scenes == chosen

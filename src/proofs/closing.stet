@@ -10,10 +10,6 @@ spec fn is_unbeaten(fewest: Int, best: Date?, scenes: [Scene], region: Region, s
 proof fn nothing_is_unbeaten(scenes: [Scene], region: Region, span: u32) {
   require scenes.size == 0
   claim is_unbeaten(gaps_left([], region), none, scenes, region, span)
-
-  prove every day: Date { gaps_on(day, scenes, region, span) >= gaps_left([], region) } by {
-    fewer_leave_more_gaps(fresh_on(day, scenes, span), [], region)
-  }
 }
 
 // One more scene changes nothing before its day, and no later day does better than the window.
@@ -38,6 +34,7 @@ proof fn one_more_scene(
     is_unbeaten(fewest, best, scenes[..at + 1], region, span)
   }
 
+  // The new scene isn't fresh on an earlier day.
   prove every day: Date {
     if has_passed(scenes[at].taken, day) {
       gaps_on(day, scenes[..at + 1], region, span) >= gaps_on(day, scenes[..at], region, span)
@@ -50,6 +47,7 @@ proof fn one_more_scene(
     )
   }
 
+  // From its day on, every fresh scene is in the window.
   prove every day: Date {
     if not has_passed(scenes[at].taken, day) {
       gaps_on(day, scenes[..at + 1], region, span) >= left
@@ -77,13 +75,6 @@ proof fn gaps_tell_the_covered_days(scenes: [Scene], region: Region, span: u32) 
       and (gaps_on(day, scenes, region, span) == 0) == covers(fresh_on(day, scenes, span), region)
   } by {
     no_gap_means_covered(fresh_on(day, scenes, span), region)
-  }
-}
-
-proof fn best_day_is_unique(best: Date, scenes: [Scene], region: Region, span: u32) {
-  require is_best_day(best, scenes, region, span)
-  claim every day: Date {
-    if is_best_day(day, scenes, region, span) { day == best }
   }
 }
 

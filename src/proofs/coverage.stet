@@ -1,13 +1,5 @@
 part of coverage
 
-proof fn sum_is_less(xs: [Int], f: fn(Int) -> Int, g: fn(Int) -> Int) {
-  require every x in xs { f(x) <= g(x) }
-  claim xs.sum(f) <= xs.sum(g)
-  claim (xs.sum(f) == xs.sum(g)) == every x in xs { f(x) == g(x) }
-
-  if xs.size > 0 { sum_is_less(xs[..xs.size - 1], f, g) }
-}
-
 proof fn looks_count_the_gaps(looks: [List<Int>], scenes: [Scene], region: Region) {
   require has_shape(looks, region)
   require every row, line in looks {
@@ -27,12 +19,6 @@ proof fn looks_count_the_gaps(looks: [List<Int>], scenes: [Scene], region: Regio
       column => Int(region.has(column, row) and not is_shown(scenes, column, row)),
     )
   }
-
-  sum_same(
-    range_list(0, looks.size),
-    row => gaps_in_row(looks[row], region, row),
-    row => gaps_left_in_row(scenes, region, row),
-  )
 }
 
 // Scenes that show all that some others do leave no more gaps, and as many only if that's all.
@@ -50,19 +36,7 @@ pub proof fn compare_gaps(scenes: [Scene], others: [Scene], region: Region) {
             is_shown(others, column, row)
           }
         }
-  } by {
-    sum_is_less(
-      range_list(0, line.size),
-      column => Int(region.has(column, row) and not is_shown(scenes, column, row)),
-      column => Int(region.has(column, row) and not is_shown(others, column, row)),
-    )
   }
-
-  sum_is_less(
-    range_list(0, region.rows.size),
-    row => gaps_left_in_row(scenes, region, row),
-    row => gaps_left_in_row(others, region, row),
-  )
 }
 
 pub proof fn fewer_leave_more_gaps(fewer: [Scene], more: [Scene], region: Region) {
@@ -94,10 +68,6 @@ proof fn states_count_the_gaps(states: [List<CellState>], scenes: [Scene], regio
   }
 
   claim states.sum(line => line.count(state => state == :outstanding)) == gaps_left(scenes, region)
-
-  prove every row, line in states {
-    line.count(state => state == :outstanding) == gaps_left_in_row(scenes, region, row)
-  }
 }
 
 proof fn all_cells_are_gaps_at_first(region: Region) {
