@@ -66,6 +66,31 @@ The scenes that are fresh on that day count again. It's refused if the order is 
 scene dated after that day, and then it names the newest one. A date that isn't before the order's
 day changes nothing, and nor does any date if the order has no day yet.
 
+## Closing an order on its best day
+
+If a few cells never clear, an open order can be closed with what it has. Its best day is the day, up
+to its own, on which the scenes that are fresh then cover the most, or the earliest if several tie.
+Here's the order above as it was on July 2, before its last pass:
+
+    $ clearsky best forest.json
+    2026-06-20: best, 12 of 15 cells covered (80.00%) by 2 scenes, 3 outstanding
+    $ clearsky close forest.json --at-least 79.5
+    5 cells newly covered, 0 reopened
+    2026-06-20: closed, 12 of 15 cells covered (80.00%) by 2 scenes, 3 outstanding
+    taken,scene
+    2026-06-01,west-1
+    2026-06-20,east-1
+    $ clearsky resume forest.json
+    0 cells newly covered, 5 reopened
+    2026-07-02: 7 of 15 cells covered, 8 outstanding
+
+The share is rounded down. `close` is refused if that's below `--at-least`, which is from 0 to 100
+with at most two decimals, or if the order is complete or closed. Both `close` and `best` are refused
+if no day has a covered cell.
+
+While an order is closed, `status`, `map` and `deliver` show its best day, and `strips`, `add`,
+`advance`, `rewind` and `withdraw` are refused. `resume` gives it back its day and all its scenes.
+
 ## Commands
 
 | Command | What it does |
@@ -75,9 +100,12 @@ day changes nothing, and nor does any date if the order has no day yet.
 | `advance ORDER DATE` | Moves the order on to a day that had no pass. |
 | `rewind ORDER DATE` | Sets an open order's day back, after a wrong date. |
 | `withdraw ORDER SCENE` | Takes a scene out of an open order, however old, so that a corrected one can be added. |
+| `best ORDER` | Prints the status that closing would give, or a closed or completed order's own. It saves nothing. |
+| `close ORDER [--at-least PERCENT]` | Closes an open order on its best day, and lists its delivery. |
+| `resume ORDER` | Opens a closed order again, just as it was. |
 | `status ORDER`, `map ORDER` | Count or draw the covered (`o`) and outstanding (`#`) cells. |
 | `strips ORDER [--width 10] [--bridge 0] [--on DATE]` | Lists north-south strips to request, as CSV. `--bridge` runs a strip on through that many rows with no gap. `--on` includes what will have reopened by then, and saves nothing. |
-| `deliver ORDER` | Lists a completed order's scenes as CSV. |
+| `deliver ORDER` | Lists a completed or closed order's delivery as CSV. |
 
 `-` reads a region or scenes from standard input. The exit code is 1 if the command was refused, 2
 for a wrong command line or a file that can't be read or written, and 3 if the output was lost.
@@ -94,6 +122,7 @@ which a shell shows as 141.
 - A drawing doesn't state its size, so a file that's cut off after a row reads as a smaller drawing.
   That orders or covers fewer cells, with no warning.
 - No comment or blank line can come between a drawing's rows.
+- A release from before `close` takes a closed order for an open one, and opens it if it saves it.
 
 An open order's file grows by about a byte for each cell of each mask, however old, until the scene
 is withdrawn or the order completes. Every command reads and checks the whole file, and one that
@@ -105,9 +134,13 @@ twice its size to look at an order, and over three times to change it. On 25 mil
 | 31 days, all fresh | 800 MB | 1 second, 1.8 GB | 3 seconds, 2.8 GB |
 | 62 days | 1.6 GB | 4 seconds, 3.5 GB | 8 to 12 seconds, 5.1 GB |
 
-A long history costs no look at the whole region for each of its days, only one at the date of each
-scene that was fresh then. That shows with a span of years: with 60,000 tiny scenes over 30,000 days,
-`status` took 0.03 seconds, or 1.6 with `--days 3650`.
+On a 62-day order of that size, `best` and `close` took about five times as long as `status`, mostly
+to choose among 31 scenes that were all needed. While it was closed, `status` took nearly twice as long
+as before, since the delivery is checked against the best day.
+
+A long history costs no look at the whole region for each of its days. With 60,000 tiny scenes over
+30,000 days and `--days 3650`, `status` and `best` each took under 0.1 seconds. Only an `add` that goes
+through those days, as for a late mask, looks at the date of each scene that was fresh on each of them.
 
 ## What's proved, and what's tested
 
@@ -115,24 +148,34 @@ Proved, for every input:
 - A new order has the region and the span that it was given, and no command changes them. Every
   order has an ordered cell.
 - Each ordered cell is counted once, as covered or outstanding. It's covered exactly when a kept
-  scene that's fresh on the order's day has an `o` at that place in its mask.
+  scene that's fresh on the order's day has an `o` at that place in its mask. A closed order goes by
+  its best day.
 - An order keeps only scenes that it was fed, and none that's dated after its day. While it's open,
   it loses a scene only by `withdraw`.
 - An order is never open while some of its kept scenes cover it and fit its span. A feed completes
   it on the earliest day on which the kept and the fed scenes cover it.
-- Only `rewind` and completion move an order's day back. A feed that leaves it open only moves it on
-  to the day of one of that feed's scenes.
-- Rewinding is refused exactly when the order is complete or keeps a scene dated after that day.
-  Otherwise it sets the day if that's earlier, and keeps the same scenes.
+- Only `rewind` and completion move an order's day back, though a closed order shows its best day. A
+  feed that leaves it open only moves it on to the day of one of that feed's scenes.
+- Rewinding is refused exactly when the order is complete or closed, or keeps a scene dated after
+  that day. Otherwise it sets the day if that's earlier, and keeps the same scenes.
 - No two kept scenes have the same name, so withdrawing takes out exactly one. An open order turns
   down a feed exactly when two different scenes, kept or fed, share a name.
 - A completed order's scenes show every ordered cell clear, and any two of them fit the time span.
   None of them could be left out. The delivery has one line for each, oldest first, and no others.
-- No command changes a completed order, and `status`, `map`, `strips` and `deliver` save nothing.
+- An order is closed on the earliest of the days that cover the most, which isn't after its own.
+  Closing is refused exactly when it's complete or closed, or no day has a covered cell and the share
+  that was asked for. The share is rounded down.
+- A closed order's delivery fits the span, and shows clear just the ordered cells that are covered on
+  its best day. Those are the counts in its status line. No set of its kept scenes that fits the span
+  covers more, and none of the delivery could be left out. It's listed like a completed order's.
+- Only `close` closes an order, and only `resume` saves one that's closed. Neither changes anything
+  else about it. A closed order isn't complete, and its status line says "closed".
+- No command changes a completed order, and `status`, `best`, `map`, `strips` and `deliver` save
+  nothing.
 - An order reads back from its JSON as it was saved.
-- Each outstanding cell is in exactly one strip. No strip is wider than was asked for, and each of
-  its four edges has a gap. The `outstanding` column counts each strip's gaps, and adds up to the
-  outstanding count that `status` prints.
+- Each outstanding cell of an open order is in exactly one strip. No strip is wider than was asked
+  for, and each of its four edges has a gap. The `outstanding` column counts each strip's gaps, and
+  adds up to the outstanding count that `status` prints.
 
 Where the proofs stop:
 - They start from the region, scenes and options that were read. Of the input files, it's only
@@ -144,8 +187,9 @@ Where the proofs stop:
 Checked at run time:
 - An order's file, each time that it's loaded. It's refused if it has no ordered cell, a misshapen
   region or mask, two scenes with one name or one dated after its day. So is an open order whose
-  scenes cover it on a past day, and a completed one with a scene that's too old or redundant. Damage
-  that leaves a possible order isn't noticed.
+  scenes cover it on a past day, and a completed one with a scene that's too old or redundant, and a
+  closed one whose delivery couldn't have been offered on its best day. Damage that leaves a possible
+  order isn't noticed.
 - That the masks in a feed are rectangles of `o`, `x` and `.`.
 
 Only tested:
@@ -154,7 +198,9 @@ Only tested:
   codes, and that a date in the future is refused.
 - The map, the rest of the status line, the lines about skipped and kept scenes and changed cells,
   and that a refused `rewind` names the newest scene. These are compared with a model.
-- That a long backlog's time doesn't grow as its days times its cells.
+- How PERCENT is read and the share is printed, the line that `best` prints, that a closed order has
+  no strips, and that its refusals say that it's closed.
+- That the time for a long backlog, or to find its best day, doesn't grow as its days times its cells.
 - That the delivery is chosen from all the fresh scenes, and prefers wide ones and then newer ones.
 - That neighboring gaps share a strip, where tracks start, the order of the strips, and `--bridge`.
 - That the order's file survives a kill, a power loss, a failing disk and two commands at once.
