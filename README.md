@@ -122,7 +122,7 @@ which a shell shows as 141.
 - A drawing doesn't state its size, so a file that's cut off after a row reads as a smaller drawing.
   That orders or covers fewer cells, with no warning.
 - No comment or blank line can come between a drawing's rows.
-- A release from before `close` takes a closed order for an open one, and opens it if it saves it.
+- A release from before `close` refuses a closed order's file, until the order is resumed.
 
 An open order's file grows by about a byte for each cell of each mask, however old, until the scene
 is withdrawn or the order completes. Every command reads and checks the whole file, and one that
@@ -136,7 +136,7 @@ twice its size to look at an order, and over three times to change it. On 25 mil
 
 On a 62-day order of that size, `best` and `close` took about five times as long as `status`, mostly
 to choose among 31 scenes that were all needed. While it was closed, `status` took nearly twice as long
-as before, since the delivery is checked against the best day.
+as when it was open, since the delivery is checked against the best day.
 
 A long history costs no look at the whole region for each of its days. With 60,000 tiny scenes over
 30,000 days and `--days 3650`, `status` and `best` each took under 0.1 seconds. Only an `add` that goes
