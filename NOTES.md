@@ -1,7 +1,10 @@
 # Notes
 
 ## Open questions about the spec
-None.
+- What should `--min-height` do when a lengthened strip would take in another strip's outstanding
+  cell? The ticket doesn't say, and following it there would request and count that cell twice,
+  against rules 6 and 11. For now those strips are joined, as described below, so a joined strip may
+  be wider than its parts, and one that was tall enough may grow. Is joining what the desk wants?
 
 ## Rules that must always hold
 1. Every ordered cell is counted exactly once, as covered or as outstanding.
@@ -26,6 +29,8 @@ None.
     covered, and no set of its kept scenes that fits the span covers more.
 15. Only `resume` changes a closed order, and it leaves the order exactly as it was before closing.
 16. A closed order is never called complete, and an order never closes by itself.
+17. No listed strip is shorter than `--min-height`, or starts above row 0.
+18. Without `--min-height`, or with 1, no strip is lengthened or joined to another.
 
 ## Other rules that a user would notice
 - An order's day comes from its commands, and not from the calendar. An earlier date for `advance` or
@@ -51,7 +56,14 @@ None.
 - "Newly covered" and "reopened" compare before and after the command, so a cell that ages out and
   is covered again in the same feed is in neither.
 - Strips are listed from west to east by track, and from north to south within a track. They may
-  include covered or unordered cells between their gaps.
+  include covered or unordered cells between their gaps, and in the rows that lengthen them.
+- A strip that's shorter than `--min-height` keeps its columns and runs on to the south. If that would
+  pass the drawing's last row, even one with no ordered cell, it ends there and starts further north.
+  It only runs past that row if it starts at row 0.
+- If those added rows would hold an outstanding cell, the strip is joined with the one that has that
+  cell, and with any between them in its track. The joined strip is the smallest that holds them all,
+  and is lengthened in the same way if it's still short. Strips are taken from north to south, and each
+  joins those to its south first. Strips that share only covered or unordered cells aren't joined.
 - PERCENT is digits, and then perhaps a point and one or two more. So `.5`, `99.`, `99.500`, `+99`
   and `99%` are wrong command lines.
 - If `add` or `advance` on a closed order also has a malformed scene or a date in the future, the
