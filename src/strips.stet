@@ -7,6 +7,7 @@ import ./coverage { CellState }
 pub data Strip { left: Int, right: Int, top: Int, bottom: Int }
 
 pub type Width = u32 where it >= 1, "must be at least 1"
+pub type Height = Int where it >= 1, "must be at least 1"
 
 pub fn is_gap(states: [List<CellState>], column: Int, row: Int) -> Bool {
   0 <= row < states.size and 0 <= column < states[row].size and states[row][column] == :outstanding
@@ -129,6 +130,14 @@ fn row_strip(states: [List<CellState>], left: Int, right: Int, row: Int) -> Stri
   while first < end and not is_gap(states, end - 1, row) { end -= 1 }
   if first >= end { return none }
   Strip { left: first, right: end, top: row, bottom: row + 1 }
+}
+
+// A short strip runs on to the south, as far as the drawing's last row, and then to the north. If
+// that's still too short, it runs past the last row.
+pub fn Strip.lengthened(self, min_height: Height, row_count: Size) -> Strip {
+  if @bottom - @top >= min_height { return self }
+  top = max(min(@top, row_count - min_height), 0)
+  Strip { ..self, top, bottom: top + min_height }
 }
 
 // The number of outstanding cells in the strip.

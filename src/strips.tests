@@ -20,6 +20,17 @@ test "a strip ends at a covered stretch, unless it's short enough to bridge" {
   expect plan(states, 2, 2) == [strip(0, 0, 2, 4)]
 }
 
+test "a short strip is lengthened to the south, then to the north, and then past the last row" {
+  short = strip(1, 2, 3, 2)
+  expect short.lengthened(each(1, 2), 6) == short
+  expect short.lengthened(3, 6) == strip(1, 2, 3, 3)
+  expect short.lengthened(4, 6) == strip(1, 2, 3, 4)
+  expect short.lengthened(5, 6) == strip(1, 1, 3, 5)
+  for height in [6, 7, Int.max_value()] {
+    expect short.lengthened(height, 6) == strip(1, 0, 3, height)
+  }
+}
+
 type Narrow = u32 where 1 <= it <= 4
 type Short = u32 where it <= 2
 
