@@ -45,7 +45,13 @@ spec fn Strip.is_trimmed(self, states: [List<CellState>]) -> Bool {
 
 // Lays tracks of `width` columns from west to east, each starting at the first gap that's left,
 // which takes the fewest tracks. A strip runs on through at most `bridge` rows that have no gap.
-pub fn plan(states: [List<CellState>], width: Width, bridge: u32) -> List<Strip> {
+// Each strip can then be lengthened to `min_height` without taking in another's gap.
+pub fn plan(
+  states: [List<CellState>],
+  width: Width,
+  bridge: u32,
+  min_height: Height = 1,
+) -> List<Strip> {
   claim requests_every_gap(result, states) and are_apart(result)
   claim result.sum(strip => strip.gaps(states))
     == states.sum(line => line.count(state => state == :outstanding))
@@ -61,7 +67,7 @@ pub fn plan(states: [List<CellState>], width: Width, bridge: u32) -> List<Strip>
 
     if any row in 0..states.size { is_gap(states, left, row) } {
       right = min(left + width, column_count)
-      strips.append(track(states, left, right, bridge))
+      strips.append(join_crowded(track(states, left, right, bridge), states, min_height))
       left = right
     } else {
       left += 1
@@ -96,13 +102,7 @@ fn track(states: [List<CellState>], left: Int, right: Int, bridge: u32) -> List<
 
     var strip = row_strip(states, left, right, row) else continue
     if strips.last() is some(above) and row - above.bottom <= bridge {
-      strip = Strip {
-        left: min(above.left, strip.left),
-        right: max(above.right, strip.right),
-        top: above.top,
-        bottom: strip.bottom,
-      }
-
+      strip = join(above, strip)
       _ = strips.pop()
     }
 
@@ -110,6 +110,47 @@ fn track(states: [List<CellState>], left: Int, right: Int, bridge: u32) -> List<
   }
 
   strips
+}
+
+// Joins each of a track's strips to its neighbors for as long as lengthening it would take in
+// another's gap, which would then be requested and counted twice.
+fn join_crowded(strips: [Strip], states: [List<CellState>], min_height: Height) -> List<Strip> {
+  var joined = List<Strip>(), next = 0
+  while next < strips.size {
+    var strip = strips[next]
+    next += 1
+    loop {
+      long = strip.lengthened(min_height, states.size)
+      if strip.has_gap_in_rows(states, strip.bottom, min(long.bottom, states.size)) {
+        strip = join(strip, strips[next])
+        next += 1
+      } else if strip.has_gap_in_rows(states, long.top, strip.top) {
+        strip = join(joined.pop() else panic("a gap to the north is in an earlier strip"), strip)
+      } else {
+        break
+      }
+    }
+
+    joined.push(strip)
+  }
+
+  joined
+}
+
+fn join(above: Strip, below: Strip) -> Strip {
+  Strip {
+    left: min(above.left, below.left),
+    right: max(above.right, below.right),
+    top: above.top,
+    bottom: below.bottom,
+  }
+}
+
+// Looks in the strip's columns, in the rows top..bottom.
+fn Strip.has_gap_in_rows(self, states: [List<CellState>], top: Int, bottom: Int) -> Bool {
+  any row in top..bottom {
+    any column in @left..@right { is_gap(states, column, row) }
+  }
 }
 
 // Returns the narrowest strip that has all of one row's gaps in the columns left..right.

@@ -31,6 +31,33 @@ test "a short strip is lengthened to the south, then to the north, and then past
   }
 }
 
+test "strips are joined if lengthening one would take in another's gap" {
+  // To the south, and only once the added rows reach it.
+  south = drawn("#o oo ## ## ## oo")
+  expect plan(south, 2, 0, 2) == [strip(0, 0, 1, 1), strip(0, 2, 2, 3)]
+  expect plan(south, 2, 0, each(3, 6, Int.max_value())) == [strip(0, 0, 2, 5)]
+
+  // To the north, from the last row.
+  north = drawn("# # # o #")
+  expect plan(north, 1, 0, 2) == [strip(0, 0, 1, 3), strip(0, 4, 1, 1)]
+  expect plan(north, 1, 0, 3) == [strip(0, 0, 1, 5)]
+}
+
+test "a joined strip takes in the strips between, and goes on only while it's short" {
+  expect plan(drawn("#o oo o# oo #o oo"), 2, 0, 5) == [strip(0, 0, 2, 5)]
+  expect plan(drawn("# o # o # o o"), 1, 0, 3) == [strip(0, 0, 1, 3), strip(0, 4, 1, 1)]
+
+  // Only the joined strip is wide enough to reach the last gap.
+  expect plan(drawn("o#o ooo ##o ooo #oo"), 3, 0, 5) == [strip(0, 0, 2, 5)]
+}
+
+test "strips aren't joined for sharing rows, or cells that aren't gaps, or across tracks" {
+  expect plan(drawn("#o oo o#"), 2, 0, 3) == [strip(0, 0, 1, 1), strip(1, 2, 1, 1)]
+  expect plan(drawn("o#o ooo #o# ooo ooo"), 3, 0, 3) == [strip(1, 0, 1, 1), strip(0, 2, 3, 1)]
+  expect plan(drawn("# o o # o"), 1, 0, 3) == [strip(0, 0, 1, 1), strip(0, 3, 1, 1)]
+  expect plan(drawn("## oo ##"), 1, 0, 3) == [strip(0, 0, 1, 3), strip(1, 0, 1, 3)]
+}
+
 type Narrow = u32 where 1 <= it <= 4
 type Short = u32 where it <= 2
 
