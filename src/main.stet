@@ -11,7 +11,7 @@ import ./parse
 import ./percent { Percent }
 import ./report
 import ./saved
-import ./strips { Width }
+import ./strips { Height, Width }
 
 // Collects the cloud-free parts of satellite passes until a mapping order is covered.
 type Command =
@@ -39,9 +39,10 @@ data Close {
 }
 
 data Strips {
-  width: Width = 10,  // the most columns in a strip
-  bridge: u32 = 0,    // run a strip on through up to N rows that have no gap
-  on: Date?,          // include the cells that will have reopened by this day
+  width: Width = 10,       // the most columns in a strip
+  bridge: u32 = 0,         // run a strip on through up to N rows that have no gap
+  min_height: Height = 1,  // lengthen strips to N rows, joining any that would share a gap
+  on: Date?,               // include the cells that will have reopened by this day
 }
 
 Command is cli.Cli
@@ -233,7 +234,7 @@ fn run(command: Command) -> Text {
       var ahead = load(file)
       ahead.refuse_if_closed()
       if options.on is some(day) { ahead.advance(day) }
-      report.requests(ahead, options.width, options.bridge)
+      report.requests(ahead, options.width, options.bridge, options.min_height)
     }
     :deliver(file) => report.delivery(load(file))
       else fail Refused { message: "{file.text()} isn't complete yet" }

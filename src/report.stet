@@ -2,7 +2,7 @@
 import time { Date }
 import ./coverage { CellState }
 import ./order { Offer, Order, Unused }
-import ./strips { Strip, Width }
+import ./strips { Height, Strip, Width }
 
 pub fn summary(of: Order) -> Text {
   claim if not of.is_complete() and not of.is_closed() {
@@ -64,23 +64,27 @@ pub fn map(of: Order) -> Text {
 }
 
 // Lists the strips to request next as CSV.
-pub fn requests(of: Order, width: Width, bridge: u32) -> Text {
+pub fn requests(of: Order, width: Width, bridge: u32, min_height: Height) -> Text {
   spec cell_states = of.coverage.states()
-  spec planned = strips.plan(cell_states, width, bridge)
+  spec planned = strips.plan(cell_states, width, bridge, min_height)
   claim result
-    == "column,row,width,height,outstanding\n"
-      + planned.flat_map(strip => request_line(strip, cell_states))
+    == "column,row,width,height,outstanding\n" + planned.flat_map(
+      strip => request_line(strip.lengthened(min_height, cell_states.size), cell_states)
+    )
 
   states = of.coverage.states()
   var csv = "column,row,width,height,outstanding\n"
-  plan = strips.plan(states, width, bridge)
+  plan = strips.plan(states, width, bridge, min_height)
   for at, strip in plan {
     invariant csv
-      == "column,row,width,height,outstanding\n"
-        + plan[..at].flat_map(done => request_line(done, states))
+      == "column,row,width,height,outstanding\n" + plan[..at].flat_map(
+        done => request_line(done.lengthened(min_height, states.size), states)
+      )
 
-    size = "{strip.right - strip.left},{strip.bottom - strip.top}"
-    csv.add("{strip.left},{strip.top},{size},{strip.gap_count(states)}\n")
+    // The added rows have no gap, so they needn't be counted, however many there are.
+    long = strip.lengthened(min_height, states.size)
+    size = "{long.right - long.left},{long.bottom - long.top}"
+    csv.add("{long.left},{long.top},{size},{strip.gap_count(states)}\n")
   }
 
   csv
