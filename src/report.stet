@@ -69,7 +69,7 @@ pub fn requests(of: Order, width: Width, bridge: u32, min_height: Height) -> Tex
   spec planned = strips.plan(cell_states, width, bridge, min_height)
   claim result
     == "column,row,width,height,outstanding\n" + planned.flat_map(
-      strip => request_line(strip.lengthened(min_height, cell_states.size), cell_states)
+      strip => request_line(strip.at_least(min_height, cell_states.size), cell_states)
     )
 
   states = of.coverage.states()
@@ -77,11 +77,11 @@ pub fn requests(of: Order, width: Width, bridge: u32, min_height: Height) -> Tex
   plan = strips.plan(states, width, bridge, min_height)
   for at, strip in plan {
     invariant csv
-      == "column,row,width,height,outstanding\n" + plan[..at].flat_map(
-        done => request_line(done.lengthened(min_height, states.size), states)
-      )
+      == "column,row,width,height,outstanding\n"
+        + plan[..at].flat_map(done => request_line(done.at_least(min_height, states.size), states))
 
     // The added rows have no gap, so they needn't be counted, however many there are.
+    proof strips.lengthening_adds_no_gap(strip, states, min_height)
     long = strip.lengthened(min_height, states.size)
     size = "{long.right - long.left},{long.bottom - long.top}"
     csv.add("{long.left},{long.top},{size},{strip.gap_count(states)}\n")
@@ -96,10 +96,14 @@ spec fn request_line(strip: Strip, states: [List<CellState>]) -> [u8] {
 }
 
 // The last column of the requests adds up to the outstanding count in the summary.
-pub proof fn requests_add_up_to_summary(of: Order, width: Width, bridge: u32) {
+pub proof fn requests_add_up_to_summary(of: Order, width: Width, bridge: u32, min_height: Height) {
   spec states = of.coverage.states()
-  claim strips.plan(states, width, bridge).sum(strip => strip.gaps(states))
-    == of.coverage.counts().outstanding
+  claim if strips.plan(states, width, bridge, min_height) returns planned {
+    if of.coverage.counts() returns counts {
+      planned.sum(strip => strip.at_least(min_height, states.size).gaps(states))
+        == counts.outstanding
+    }
+  }
 }
 
 // Lists a completed or closed order's scenes as CSV, oldest first. An open order has no list.

@@ -99,3 +99,156 @@ proof fn row_adds_up(strips: [Strip], states: [List<CellState>], row: Int) {
     column => Int(is_gap(states, column, row)),
   )
 }
+
+spec fn Strip.holds(self, other: Strip) -> Bool {
+  @left <= other.left and other.right <= @right and @top <= other.top and other.bottom <= @bottom
+}
+
+// The strip is trimmed, and reaches no further west or east than some of the parts.
+spec fn Strip.is_made_of(self, parts: [Strip], states: [List<CellState>]) -> Bool {
+  @is_trimmed(states)
+    and (any west in parts { west.left == @left })
+    and any east in parts { east.right == @right }
+}
+
+// The groups hold the first `count` of a track's strips, and end where those do.
+spec fn is_grouping(
+  groups: [Strip],
+  parts: [Strip],
+  count: Int,
+  states: [List<CellState>],
+) -> Bool {
+  0 <= count <= parts.size
+    and run_south(groups)
+    and (every group in groups {
+      group.is_made_of(parts, states) and count > 0 and group.bottom <= parts[count - 1].bottom
+    })
+    and every i in 0..count {
+      any group in groups { group.holds(parts[i]) }
+    }
+}
+
+proof fn group_starts(groups: [Strip], parts: [Strip], next: Int, states: [List<CellState>]) {
+  require run_south(parts), every strip in parts { strip.is_trimmed(states) }
+  require is_grouping(groups, parts, next, states), next < parts.size
+
+  claim is_grouping(groups + [parts[next]], parts, next + 1, states)
+}
+
+proof fn group_grows_south(
+  groups: [Strip],
+  last: Strip,
+  parts: [Strip],
+  next: Int,
+  states: [List<CellState>],
+) {
+  require run_south(parts), every strip in parts { strip.is_trimmed(states) }
+  require is_grouping(groups + [last], parts, next, states)
+
+  claim if next < parts.size {
+    is_grouping(groups + [join(last, parts[next])], parts, next + 1, states)
+  }
+}
+
+proof fn group_grows_north(
+  groups: [Strip],
+  last: Strip,
+  parts: [Strip],
+  next: Int,
+  states: [List<CellState>],
+) {
+  require is_grouping(groups + [last], parts, next, states)
+
+  claim if groups.last() is some(above) {
+    is_grouping(groups[..groups.size - 1] + [join(above, last)], parts, next, states)
+  }
+}
+
+// The strips have every gap from the west edge of any of them to the east edge of any.
+spec fn leave_no_gap(strips: [Strip], states: [List<CellState>]) -> Bool {
+  every west in strips {
+    every east in strips {
+      every row in 0..states.size {
+        every column in west.left..east.right {
+          if is_gap(states, column, row) { is_requested(strips, column, row) }
+        }
+      }
+    }
+  }
+}
+
+// So there's always a strip to join, if a gap lies to the south or the north.
+proof fn other_gaps_are_in_neighbors(
+  groups: [Strip],
+  last: Strip,
+  parts: [Strip],
+  next: Int,
+  states: [List<CellState>],
+) {
+  require run_south(parts), leave_no_gap(parts, states)
+  require is_grouping(groups + [last], parts, next, states)
+
+  claim every row in 0..states.size {
+    every column in last.left..last.right {
+      if is_gap(states, column, row) {
+        (row < last.bottom or next < parts.size) and (row >= last.top or not groups.is_empty())
+      }
+    }
+  }
+}
+
+proof fn room_is_on_both_sides(strip: Strip, states: [List<CellState>], min_height: Height) {
+  require strip.is_trimmed(states)
+
+  spec long = strip.at_least(min_height, states.size)
+  claim strip.has_room(states, min_height)
+    == not (strip.has_gap_in_rows(states, strip.bottom, min(long.bottom, states.size))
+      or strip.has_gap_in_rows(states, long.top, strip.top))
+}
+
+pub proof fn lengthening_adds_no_gap(strip: Strip, states: [List<CellState>], min_height: Height) {
+  require strip.is_trimmed(states), strip.has_room(states, min_height)
+
+  spec long = strip.at_least(min_height, states.size)
+  claim long.gaps(states) == strip.gaps(states)
+
+  same_sum_on_ranges(
+    long.top,
+    long.bottom,
+    strip.top,
+    strip.bottom,
+    row => row_gaps(states, strip.left, strip.right, row),
+  )
+}
+
+proof fn lengthening_keeps_each_gap_once(
+  strips: [Strip],
+  states: [List<CellState>],
+  width: Width,
+  min_height: Height,
+) {
+  require requests_every_gap(strips, states),
+    are_apart(strips),
+    have_room(strips, states, min_height)
+  require every strip in strips {
+    strip.is_trimmed(states) and strip.right - strip.left <= width
+  }
+
+  spec listed = strips.map(strip => strip.at_least(min_height, states.size))
+  claim can_be_sent(listed, states, width, min_height)
+  claim strips.sum(strip => strip.at_least(min_height, states.size).gaps(states))
+    == strips.sum(strip => strip.gaps(states))
+
+  prove every i, strip in strips { listed[i].holds(strip) }
+  prove every strip in strips {
+    strip.at_least(min_height, states.size).gaps(states) == strip.gaps(states)
+  } by {
+    lengthening_adds_no_gap(strip, states, min_height)
+  }
+
+  sum_same(
+    strips,
+    strip => strip.at_least(min_height, states.size).gaps(states),
+    strip => strip.gaps(states),
+  )
+}
