@@ -204,8 +204,6 @@ fn track(states: [List<CellState>], left: Int, right: Int, bridge: u32) -> List<
       left <= strip.left < strip.right <= right and 0 <= strip.top < strip.bottom <= row
     }
 
-    invariant run_south(strips)
-
     var strip = row_strip(states, left, right, row) else continue
     if strips.last() is some(above) and row - above.bottom <= bridge {
       strip = join(above, strip)
@@ -234,9 +232,9 @@ fn join_crowded(strips: [Strip], states: [List<CellState>], min_height: Height) 
     invariant if have_room(strips, states, min_height) { joined == strips[..next] }
 
     var strip = strips[next]
-    proof group_starts(joined, strips, next, states)
     next += 1
     loop {
+      // `strip` is the last group, and the only one that may still lack room.
       invariant is_grouping(joined + [strip], strips, next, states)
       invariant have_room(joined, states, min_height)
       invariant if have_room(strips, states, min_height) {
@@ -247,7 +245,7 @@ fn join_crowded(strips: [Strip], states: [List<CellState>], min_height: Height) 
       proof room_is_on_both_sides(strip, states, min_height)
       proof other_gaps_are_in_neighbors(joined, strip, strips, next, states)
       if strip.has_gap_in_rows(states, strip.bottom, min(long.bottom, states.size)) {
-        prove next < strips.size
+        prove next < strips.size  // The gap is in a later strip, so there's one to join.
         proof group_grows_south(joined, strip, strips, next, states)
         strip = join(strip, strips[next])
         next += 1

@@ -128,13 +128,6 @@ spec fn is_grouping(
     }
 }
 
-proof fn group_starts(groups: [Strip], parts: [Strip], next: Int, states: [List<CellState>]) {
-  require run_south(parts), every strip in parts { strip.is_trimmed(states) }
-  require is_grouping(groups, parts, next, states), next < parts.size
-
-  claim is_grouping(groups + [parts[next]], parts, next + 1, states)
-}
-
 proof fn group_grows_south(
   groups: [Strip],
   last: Strip,
@@ -239,16 +232,9 @@ proof fn lengthening_keeps_each_gap_once(
   claim strips.sum(strip => strip.at_least(min_height, states.size).gaps(states))
     == strips.sum(strip => strip.gaps(states))
 
-  prove every i, strip in strips { listed[i].holds(strip) }
   prove every strip in strips {
     strip.at_least(min_height, states.size).gaps(states) == strip.gaps(states)
   } by {
     lengthening_adds_no_gap(strip, states, min_height)
   }
-
-  sum_same(
-    strips,
-    strip => strip.at_least(min_height, states.size).gaps(states),
-    strip => strip.gaps(states),
-  )
 }
