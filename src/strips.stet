@@ -151,6 +151,7 @@ pub fn plan(
   // Strips are only joined if lengthening one would take in another's gap.
   spec apart = unjoined(states, width, bridge, 0)
   claim if min_height == 1 or have_room(apart, states, min_height) { result == apart }
+  claim every strip in result { strip.at_least(1, states.size) == strip }
 
   column_count = states.map(line => line.size).max() else return []
   var strips = List<Strip>(), left = 0
