@@ -47,12 +47,14 @@ def gaps(names):
     return rows
 
 
-def check_strips(missing):
-    for column, row, width, height, count in (map(int, r) for r in records(run("strips", "order"))):
-        assert width <= 10
+def check_strips(missing, min_height=None):
+    options = ["--min-height", str(min_height)] if min_height else []
+    least, missing = min_height or 1, list(missing)
+    for column, row, width, height, count in (map(int, r) for r in records(run("strips", "order", *options))):
+        assert width <= 10 and height >= least and 0 <= row <= max(SIDE, least) - height
         columns = ((1 << width) - 1) << column
         assert 0 < count == sum(bin(line & columns).count("1") for line in missing[row : row + height])
-        for y in range(row, row + height):
+        for y in range(row, min(row + height, SIDE)):
             missing[y] &= ~columns
     assert not any(missing)
 
@@ -103,7 +105,8 @@ for week in range(12):
         break
     outstanding = sum(bin(row).count("1") for row in missing)
     assert f"{date}: {SIDE**2 - outstanding} of {SIDE**2} cells covered, {outstanding} " in printed, printed
-    check_strips(missing)
+    for min_height in [None, 60, 400, 10**15]:
+        check_strips(missing, min_height)
     if week == 5:
         check_closing(day)
 
@@ -184,6 +187,20 @@ def seconds_to_close(days):
 # Finding the best day mustn't cost a look at each cell, or at each fresh scene, for every day.
 one_day, many_days = seconds_to_close(1), seconds_to_close(30_000)
 assert many_days < 3 * one_day + 0.5, (one_day, many_days)
+
+
+def seconds_to_list(min_height, strip_count):
+    before = resource.getrusage(resource.RUSAGE_CHILDREN).ru_utime
+    assert len(records(run("strips", "dotted", "--min-height", str(min_height)))) == strip_count
+    return resource.getrusage(resource.RUSAGE_CHILDREN).ru_utime - before
+
+
+# Joining 50,000 strips mustn't cost a look at all the added rows for each of them.
+with open("region", "w") as file:
+    file.write(("." * 10 + "\n") * 100_000 + ("#" * 10 + "\n" + "." * 10 + "\n") * 50_000)
+run("new", "dotted", "region")
+apart, joined = seconds_to_list(1, 50_000), seconds_to_list(150_000, 1)
+assert joined < 3 * apart + 0.5, (apart, joined)
 
 # A command whose reader has gone is still done, and ends as other tools do.
 reader, writer = os.pipe()
