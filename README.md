@@ -54,6 +54,22 @@ By July 2 the first scene is too old. One more pass then finishes the order.
     2026-06-20,east-1
     2026-07-03,west-2
 
+## Strips long enough to request
+
+`strips --min-height N` lengthens each strip that's under N rows. It keeps its columns and its top
+row, and runs on to the south. If that would pass the last row of the region's drawing, it ends on that
+row and starts further north. If the drawing has fewer than N rows, it starts at row 0 and runs past
+the last. Here's the order above as it was on June 20:
+
+    $ clearsky strips forest.json --width 2 --min-height 2
+    column,row,width,height,outstanding
+    1,1,1,2,1
+    3,1,2,2,2
+
+The added rows may hold covered or unordered cells, and two strips may share those. But no outstanding
+cell is requested twice. If lengthening a strip would take in another's, the two are joined into one,
+along with any between them, and that's lengthened if it's still short. It stays within `--width`.
+
 ## Late masks and wrong dates
 
 An open order keeps every scene until it's withdrawn, but its counts, map and strips go by the fresh
@@ -104,7 +120,7 @@ While an order is closed, `status`, `map` and `deliver` show its best day, and `
 | `close ORDER [--at-least PERCENT]` | Closes an open order on its best day, and lists its delivery. |
 | `resume ORDER` | Opens a closed order again, just as it was. |
 | `status ORDER`, `map ORDER` | Count or draw the covered (`o`) and outstanding (`#`) cells. |
-| `strips ORDER [--width 10] [--bridge 0] [--on DATE]` | Lists north-south strips to request, as CSV. `--bridge` runs a strip on through that many rows with no gap. `--on` includes what will have reopened by then, and saves nothing. |
+| `strips ORDER [--width 10] [--bridge 0] [--min-height 1] [--on DATE]` | Lists north-south strips to request, as CSV. `--bridge` runs a strip on through that many rows with no gap. `--min-height` lengthens shorter strips to that many rows. `--on` includes what will have reopened by then, and saves nothing. |
 | `deliver ORDER` | Lists a completed or closed order's delivery as CSV. |
 
 `-` reads a region or scenes from standard input. The exit code is 1 if the command was refused, 2
@@ -142,6 +158,9 @@ A long history costs no look at the whole region for each of its days. With 60,0
 30,000 days and `--days 3650`, `status` and `best` each took under 0.1 seconds. Only an `add` that goes
 through those days, as for a late mask, looks at the date of each scene that was fresh on each of them.
 
+On 25 million cells, `strips` took about 0.2 seconds with or without `--min-height`, however large that
+was. Strips that nest inside one another cost more: 1,250 of them with `--width 5000` took 7 seconds.
+
 ## What's proved, and what's tested
 
 Proved, for every input:
@@ -174,8 +193,11 @@ Proved, for every input:
   nothing.
 - An order reads back from its JSON as it was saved.
 - Each outstanding cell of an open order is in exactly one strip. No strip is wider than was asked
-  for, and each of its four edges has a gap. The `outstanding` column counts each strip's gaps, and
-  adds up to the outstanding count that `status` prints.
+  for, and each of its four edges has a gap before it's lengthened. The `outstanding` column counts each
+  strip's gaps, and adds up to the outstanding count that `status` prints.
+- No strip is shorter than `--min-height` or starts above row 0, and a short one is lengthened as
+  described above. Strips are only joined if lengthening one of them would take in another's gap. With
+  a height of 1, none is lengthened or joined.
 
 Where the proofs stop:
 - They start from the region, scenes and options that were read. Of the input files, it's only
@@ -203,4 +225,5 @@ Only tested:
 - That the time for a long backlog, or to find its best day, doesn't grow as its days times its cells.
 - That the delivery is chosen from all the fresh scenes, and prefers wide ones and then newer ones.
 - That neighboring gaps share a strip, where tracks start, the order of the strips, and `--bridge`.
+  Which strips `--min-height` joins, once some have to be.
 - That the order's file survives a kill, a power loss, a failing disk and two commands at once.
