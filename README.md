@@ -163,6 +163,9 @@ was. Strips that nest inside one another cost more: 1,250 of them with `--width 
 
 ## What's proved, and what's tested
 
+A scene is fresh from the day that it was taken until the order's span (`--days`) has passed, and that
+last day counts. An order's kept scenes are those in its file, fresh or not.
+
 Proved, for every input:
 - A new order has the region and the span that it was given, and no command changes them. Every
   order has an ordered cell.
@@ -173,37 +176,42 @@ Proved, for every input:
   it loses a scene only by `withdraw`.
 - An order is never open while some of its kept scenes cover it and fit its span. A feed completes
   it on the earliest day on which the kept and the fed scenes cover it.
-- Only `rewind` and completion move an order's day back, though a closed order shows its best day. A
-  feed that leaves it open only moves it on to the day of one of that feed's scenes.
+- Only `rewind` and completion move an order's day back, though a closed order shows its best day. If
+  a feed moves an order on and leaves it open, the new day is that of one of the feed's scenes.
 - Rewinding is refused exactly when the order is complete or closed, or keeps a scene dated after
-  that day. Otherwise it sets the day if that's earlier, and keeps the same scenes.
-- No two kept scenes have the same name, so withdrawing takes out exactly one. An open order turns
-  down a feed exactly when two different scenes, kept or fed, share a name.
+  the given date. Otherwise the order goes back to that date, if it's earlier, and keeps its scenes.
+- No two kept scenes have the same name, so withdrawing takes out exactly one. If a feed is well
+  formed and has no date in the future, an open order refuses it exactly when two different scenes,
+  kept or fed, share a name.
 - A completed order's scenes show every ordered cell clear, and any two of them fit the time span.
   None of them could be left out. The delivery has one line for each, oldest first, and no others.
-- An order is closed on the earliest of the days that cover the most, which isn't after its own.
-  Closing is refused exactly when it's complete or closed, or no day has a covered cell and the share
-  that was asked for. The share is rounded down.
+- An order is closed on the earliest of the days that cover the most, and never after its own day.
+  Closing is refused exactly when the order is complete or closed, no day has a covered cell, or the
+  best day's share, rounded down, is below `--at-least`.
 - A closed order's delivery fits the span, and shows clear just the ordered cells that are covered on
-  its best day. Those are the counts in its status line. No set of its kept scenes that fits the span
-  covers more, and none of the delivery could be left out. It's listed like a completed order's.
-- Only `close` closes an order, and only `resume` saves one that's closed. Neither changes anything
+  its best day. Its status line gives that day's covered and outstanding counts. No set of its kept
+  scenes that fits the span covers more, and none of the delivery could be left out. It's listed like
+  a completed order's.
+- Only `close` closes an order, and only `resume` changes a closed one. Neither changes anything
   else about it. A closed order isn't complete, and its status line says "closed".
 - No command changes a completed order, and `status`, `best`, `map`, `strips` and `deliver` save
   nothing.
 - An order reads back from its JSON as it was saved.
-- Each outstanding cell of an open order is in exactly one strip. No strip is wider than was asked
-  for, and each of its four edges has a gap before it's lengthened. The `outstanding` column counts each
-  strip's gaps, and adds up to the outstanding count that `status` prints.
-- No strip is shorter than `--min-height` or starts above row 0, and a short one is lengthened as
-  described above. Strips are only joined if lengthening one of them would take in another's gap. With
-  a height of 1, none is lengthened or joined.
+- Each outstanding cell of an open order is in exactly one strip, and no strip is wider than
+  `--width`. Before a strip is lengthened, each of its four edges has an outstanding cell.
+- The `outstanding` column counts those cells in each strip. It adds up to the count that `status`
+  prints, or with `--on`, to the count that it would print on that day.
+- No strip is shorter than `--min-height` or starts above row 0. A short one is lengthened as in
+  "Strips long enough to request". With a height of 1, none is lengthened or joined.
+- If every strip can be lengthened without taking in another's outstanding cell, none is joined. If
+  even one can't, the rules above still hold, but it's only tested that just the right strips are
+  joined and the rest are left alone.
 
 Where the proofs stop:
 - They start from the region, scenes and options that were read. Of the input files, it's only
   proved that an accepted region or mask is a rectangle of its own marks, and that a region has at
   least one `#`.
-- They end at the order that's encoded for saving, and at the text that's built for printing.
+- They end before the order's file is written and the output is printed.
 - They cover the calls that return, and don't rule out a panic or running out of memory.
 
 Checked at run time:
@@ -224,6 +232,6 @@ Only tested:
   no strips, and that its refusals say that it's closed.
 - That the time for a long backlog, or to find its best day, doesn't grow as its days times its cells.
 - That the delivery is chosen from all the fresh scenes, and prefers wide ones and then newer ones.
-- That neighboring gaps share a strip, where tracks start, the order of the strips, and `--bridge`.
-  Which strips `--min-height` joins, once some have to be.
+- That neighboring outstanding cells share a strip, which column a strip starts in, the order of the
+  strips, and `--bridge`.
 - That the order's file survives a kill, a power loss, a failing disk and two commands at once.
