@@ -64,3 +64,58 @@ delivery that isn't the smallest) aren't listed again.
   and no finished `add` was lost.
 - 3,000 files in one feed, 490,000 scenes in one order, an order's file of 4.7 GB, and strips on regions
   a million rows tall or a million columns wide.
+
+## 2027-01-07, a second review, at 9661007
+This one looked where the first didn't, and used the program from `stet release`. I saw no wrong answer,
+lost data or panic. One small bug was found, about memory. The bug above is still there, and a release
+doesn't help: on the same input, `best` took 121 s and `status` 10 s.
+
+### Bug: an order with few masks takes 10 to 26 times its file's size in memory
+README.md says that "memory is a little over twice its size to look at an order, and over three times to
+change it". That held for the order with 93 masks, but not for a young one. This writes one with a
+single pass, over a tenth of the region:
+
+    n = 5000
+    open("region", "w").write(("#" * n + "\n") * n)
+    open("feed", "w").write("scene b 2026-06-02 0 0\n" + ("o" * (n // 10) + "\n") * n)
+
+After `new order region` and `add order feed`, the peak resident memory was:
+
+| | `n = 5000` | `n = 20000` |
+|-|-|-|
+| The order's file | 28 MB | 440 MB |
+| What README.md gives for a look | about 60 MB | about 1 GB |
+| `status` | 286 MB | 4.5 GB |
+| `best` | 684 MB | 10.8 GB |
+| `close` | 739 MB | 11.7 GB |
+| `status`, once it's closed | 536 MB | 8.5 GB |
+
+The answers were right, and took at most 8 s. But someone who picks a machine by README.md could run out
+of memory. An order of 1.5 million scenes of 5 by 5 cells took seven times its 176 MB for `status`.
+
+### For the owner to decide
+1. **A mask whose first row is blanked or commented out moves up a row, with no warning.** For a region of
+   three rows of `##`, add the lines `scene a 2026-06-01 0 0`, `// xx`, `oo`, `xx`. Row 0 is then
+   covered, though it was drawn as cloud, and row 1 isn't. The same slip in a middle row is refused.
+   README.md allows a comment or a blank line there. Should a mask have to start right below its header?
+2. **`strips --on` with a date before the order's day lists today's strips, with no warning.** For `####`
+   with `oo` taken on 2026-06-01, `--on 2026-07-05` lists `0,0,4,1,4`. With the year typed as 2025, it
+   lists `2,0,2,1,2` and exits with 0, so the cells that will reopen aren't requested. `advance` ignores
+   such a date too, but prints the order's day. NOTES.md gives this rule. Should the date be refused?
+
+### What else was tried
+- About 3,000 random histories, with 42,000 commands, against a separate model of all that a change
+  prints: the "Skipped" and "Kept" lines, the counts, the share, and just which scenes are delivered.
+- 1,900 of those began with a file that one of five earlier versions wrote, from 8ba3e21 on. Each opened,
+  with the same status, map, strips and delivery. `resume` gave back the same bytes as before `close`, and
+  e72b3f5 refused a closed order and read it once it was resumed, as README.md says.
+- 6,000 random `strips --min-height` with `--on`, `--width` and `--bridge`. In 2,256 the strips clashed,
+  and they were always joined just as NOTES.md says.
+- 1,760 commands on one order, 24 at a time, mixing `add`, `withdraw`, `close` and `resume` with those that
+  only read. Also 30 `new`s of one name. Nothing was lost, and no reader saw a damaged file.
+- An order that's replaced, overwritten, renamed, removed or relinked during a change, and a suspended
+  command that holds the lock. Ctrl-C during a save left the order whole, and a hidden partial copy that
+  the next change removed.
+- Signals during a feed, a pipe that stalls for two minutes, closed standard streams, a limit on file size,
+  dangling and hard links, a 255-byte file name, and the file's owner and mode.
+- Feeds in UTF-16, gzipped or padded with zeros, swapped arguments, and orders' files edited by hand.
