@@ -421,6 +421,22 @@ test "a mask whose header is commented out doesn't join the scene above" with sc
   })
 }
 
+test "a mask whose first row is commented out or blanked doesn't move up" with scenarios {
+  with_order(() => {
+    message = "a blank line or a comment splits this mask from its header"
+    write_file("o", `{"span":30,"region":{"rows":["##","##","##"]},"scenes":[]}`)
+    write_file("june.txt", "scene a 2026-06-01 0 0\n// xx\noo\nxx\n")
+    write_file("later.txt", "scene b 2026-06-01 0 2\noo\nscene c 2026-06-02 0 0\n\noo\nxx\n")
+    expect_failure("add o june.txt", 1, "june.txt:3: {message}")
+    expect_failure("add o later.txt", 1, "later.txt:5: {message}")
+
+    feed = "// June\n\nscene a 2026-06-01 0 0\nxx\noo\nxx\n// a second pass\n\n"
+      + "scene b 2026-06-02 0 2\nox\n\n// the end\n"
+    expect output("add o -", feed)
+      == "3 cells newly covered, 0 reopened\n2026-06-02: 3 of 6 cells covered, 3 outstanding\n"
+  })
+}
+
 test "a comment doesn't hide the lines after a bare carriage return" with scenarios {
   with_order(() => {
     message = "this line has text after a carriage return (end lines with LF or CR LF)"
