@@ -34,20 +34,51 @@ pub fn scenes(text: Str) -> List<Scene> {
     every found in result { found.is_well_drawn() }
   }
 
+  claim if succeeds {
+    every found in result {
+      any header in 0..file_lines(text).size { is_drawn_at(header, found, file_lines(text)) }
+    }
+  }
+
   lines = content_lines(text)
   var found = List<Scene>(), start = 0
   while start < lines.size {
+    invariant every done in found {
+      any header in 0..file_lines(text).size { is_drawn_at(header, done, file_lines(text)) }
+    }
+
     var end = start + 1
     while end < lines.size and not lines[end].text.starts_with("scene") { end += 1 }
     found.push(scene(lines[start], lines[start + 1..end]))
+    prove lines[start + 1..end][end - start - 2].number == lines[start].number + end - start - 1
+    prove is_drawn_at(lines[start].number - 1, found[found.size - 1], file_lines(text))
     start = end
   }
 
   found
 }
 
+// The line at `header` places the scene, and row N of its mask is the line N + 1 below that one.
+spec fn is_drawn_at(header: Int, found: Scene, lines: [Str]) -> Bool {
+  0 <= header < lines.size - found.mask.size
+    and is_header_of(found, lines[header].trim())
+    and every row, marks in found.mask { marks == lines[header + 1 + row].trim() }
+}
+
+spec fn is_header_of(found: Scene, line: Str) -> Bool {
+  line.words().list() is ["scene", name, _, column, row]
+    and name == found.name
+    and column.to_int() == Int(found.left)
+    and row.to_int() == Int(found.top)
+}
+
 fn scene(header: Line, mask_lines: [Line]) -> Scene {
-  claim if succeeds { result.is_well_drawn() }
+  claim if succeeds { result.is_well_drawn() and is_header_of(result, header.text) }
+  claim if succeeds {
+    result.mask.size == mask_lines.size and every row, line in mask_lines {
+      result.mask[row] == line.text and line.number == header.number + 1 + row
+    }
+  }
 
   words = header.text.words().list()
   ["scene", name, date, column, row] = words else fail header.mistake(:bad_header)
@@ -74,6 +105,12 @@ fn drawing(lines: [Line], cells: AsciiSet, bad_cell: Problem) -> List<Text> {
     result.size == lines.size and every row in result { not row.is_empty() }
   }
 
+  claim if succeeds {
+    every at, line in lines {
+      result[at] == line.text and line.number == lines[0].number + at
+    }
+  }
+
   var rows = List<Text>()
   for at, line in lines {
     if not line.text.bytes.all(byte => cells.has(byte)) { fail line.mistake(bad_cell) }
@@ -88,8 +125,15 @@ fn drawing(lines: [Line], cells: AsciiSet, bad_cell: Problem) -> List<Text> {
 
 // Leaves out a byte-order mark, blank lines and comments, and splits the spaces off each line.
 fn content_lines(text: Str) -> List<Line> {
+  claim if succeeds {
+    every line in result {
+      1 <= line.number <= file_lines(text).size
+        and line.text == file_lines(text)[line.number - 1].trim()
+    }
+  }
+
   var lines = List<Line>()
-  for index, line in text.trim_prefix("\u{feff}").lines() {
+  for index, line in file_lines(text) {
     // An editor may show that text as another line, which a comment here would hide.
     if line.trim_end().has('\r') {
       fail Mistake { line_number: index + 1, problem: :bare_return }
@@ -103,5 +147,7 @@ fn content_lines(text: Str) -> List<Line> {
 
   lines
 }
+
+fn file_lines(text: Str) -> List<Str> { text.trim_prefix("\u{feff}").lines() }
 
 fn Line.mistake(self, problem: Problem) -> Mistake { Mistake { line_number: @number, problem } }

@@ -106,6 +106,44 @@ test "a drawing is read just as it looks, or else refused" (rows: TypedRows) {
   expect marked(found, mark[0]) == seen(text, mark[0])
 }
 
+// A scene with a mask of three rows, each of which may have been typed over.
+data TypedScene { above: Filler, in_place_of_rows: [Filler; 3] }
+type TypedScenes = List<TypedScene> where 1 <= it.size <= 3
+
+test "each row of a feed counts where it was drawn, or the first that wouldn't is named" (
+  feed: TypedScenes,
+) {
+  marks = ["ox", "xo", "oo"]
+  var text = "", drawn = List<Set<(Int, Int)>>(), first_mistake: Int? = none
+  for top, typed_scene in feed {
+    text.add("{typed_scene.above.text}scene s{top} 2026-06-01 0 {top}\n")
+    header = text.count("\n")
+    var clear = Set<(Int, Int)>(), has_hole = false
+    for row, filler in typed_scene.in_place_of_rows {
+      if filler != :nothing {
+        text.add(filler.text)
+        has_hole = true
+        continue
+      }
+
+      text.add("{marks[row]}\n")
+      clear.add_all(marked([marks[row]], 'o', 0, top + row))
+      if has_hole { first_mistake = first_mistake else header + 1 + row }
+    }
+
+    if clear.is_empty() { first_mistake = first_mistake else header }
+    drawn.push(clear)
+  }
+
+  found = scenes(text) catch mistake {
+    expect mistake.line_number == first_mistake
+    return
+  }
+
+  expect found.map(shot => marked(shot.mask, 'o', shot.left, shot.top)) == drawn
+  expect first_mistake is none
+}
+
 table Ending | text: Str {
   unix       | "\n"
   windows    | "\r\n"
