@@ -22,7 +22,8 @@
 9. An order has an ordered cell, and the scenes that it holds have different names.
 10. The delivery names exactly the completed order's scenes, or those chosen when it was closed.
 11. Every strip has a gap, and the strips' `outstanding` column adds up to the count in `status`.
-12. A region or a mask is read just as it looks, or else refused.
+12. A region or a mask is read just as it looks, or else refused. Every row of a mask counts where it
+    was drawn, so a mask starts on the line right below its header.
 13. An order is never open while scenes that it was fed, and that weren't withdrawn, cover it within
     its span, in whatever order they came.
 14. A closed order's delivery fits the span and shows clear exactly the ordered cells counted as

@@ -17,7 +17,8 @@ Draw the region, with `#` for an ordered cell and `.` for any other. Its top lef
 A scene is a line `scene NAME DATE COLUMN ROW` that places its top left, and then its mask: `o` is
 clear, `x` is cloud and `.` is outside the footprint. It may reach past the region on any side. A
 file holds any number of scenes, in any order. Blank lines and lines that start with `//` are skipped,
-but they can't come between two rows of a region or a mask, and those rows must be indented alike.
+but they can't come between two rows of a region or a mask, or between a mask and its header. A
+drawing's rows must be indented alike.
 Lines end in LF or CR LF. A line that has text after a carriage return is refused, even a comment.
 
     $ cat > june.txt <<END
@@ -137,7 +138,7 @@ which a shell shows as 141.
   complete the order.
 - A drawing doesn't state its size, so a file that's cut off after a row reads as a smaller drawing.
   That orders or covers fewer cells, with no warning.
-- No comment or blank line can come between a drawing's rows.
+- No comment or blank line can come between a drawing's rows, or between a header and its mask.
 - A release from before `close` refuses a closed order's file, until the order is resumed.
 
 An open order's file grows by about a byte for each cell of each mask, however old, until the scene
@@ -210,7 +211,8 @@ Proved, for every input:
 Where the proofs stop:
 - They start from the region, scenes and options that were read. Of the input files, it's only
   proved that an accepted region or mask is a rectangle of its own marks, and that a region has at
-  least one `#`.
+  least one `#`. Also that each scene has the name, column and row of a header in its file, and that
+  its mask's rows are the lines right below that header, in order.
 - They end before the order's file is written and the output is printed.
 - They cover the calls that return, and don't rule out a panic or running out of memory.
 

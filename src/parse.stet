@@ -8,6 +8,7 @@ pub table Problem | message: Str {
   uneven_rows     | "this row isn't as long as the one above"
   shifted_row     | "this row isn't indented like the one above (use . for an empty cell)"
   split_rows      | "a blank line or a comment splits this row from the one above"
+  split_mask      | "a blank line or a comment splits this mask from its header"
   bare_return     | "this line has text after a carriage return (end lines with LF or CR LF)"
   bad_header      | "expected: scene NAME DATE COLUMN ROW"
   bad_name        | "a name starts with a letter or a digit, and has only those and _ - . :"
@@ -82,7 +83,8 @@ fn scene(header: Line, mask_lines: [Line]) -> Scene {
 
   words = header.text.words().list()
   ["scene", name, date, column, row] = words else fail header.mistake(:bad_header)
-  if mask_lines.is_empty() { fail header.mistake(:empty_mask) }
+  first_row = mask_lines.first() else fail header.mistake(:empty_mask)
+  if first_row.number != header.number + 1 { fail first_row.mistake(:split_mask) }
   Scene {
     name: SceneName.of(name) else fail header.mistake(:bad_name),
     taken: Date.parse(date) else fail header.mistake(:bad_date),

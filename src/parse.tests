@@ -34,6 +34,7 @@ table Malformed  | text: Str                            | line: Int | problem: P
   far_column     | "scene a 2026-06-01 2147483648 0\no" | 1         | :bad_position
   fraction       | "scene a 2026-06-01 0 1.5\no"        | 1         | :bad_position
   no_mask        | "scene a 2026-06-01 0 0\nscene"      | 1         | :empty_mask
+  gap_above_mask | "scene a 2026-06-01 0 0\n\n\no"      | 4         | :split_mask
   region_as_mask | "scene a 2026-06-01 0 0\n##"         | 2         | :bad_mask_cell
   return_first   | "scene a 2026-06-01 0 0\n\ro"        | 2         | :bare_return
   return_inside  | "scene a\r2026-06-01 0 0\no"         | 1         | :bare_return
@@ -97,9 +98,11 @@ test "a drawing is read just as it looks, or else refused" (rows: TypedRows) {
   } else {
     scenes(header + text)[0].mask.value
   }) catch _ {
-    // It's only refused if the marks that start its rows aren't one below the other.
+    // It's only refused if the marks that start its rows aren't one below the other, or a mask
+    // isn't right below its header.
     expect (any row in 0..rows.size { not seen(text, mark[0]).has((0, row)) })
       or rows.any(row => row.before != rows[0].before)
+      or (header != "" and rows[0].above != :nothing)
     return
   }
 
