@@ -1,0 +1,61 @@
+#!/usr/bin/env python3
+"""Times the commands that choose a delivery in the built program, $PROGRAM, against `status`."""
+import datetime
+import os
+import random
+import resource
+import shutil
+import subprocess
+
+rng = random.Random(1)
+
+
+def run(*arguments):
+    command = [os.environ["PROGRAM"], *arguments]
+    return subprocess.run(command, check=True, stdout=subprocess.PIPE, text=True).stdout
+
+
+def write_mask(file, side, share, block):
+    """Draws a square in which this share of the blocks is clear."""
+    for _ in range(side // block):
+        marks = rng.choices(["o" * block, "x" * block], [share, 1 - share], k=side // block)
+        file.write(("".join(marks) + "\n") * block)
+
+
+def start_order(side, span, masks, share, block, per_day=1):
+    """Feeds these masks to a new order, and writes the scene that would complete it to `last`."""
+    with open("region", "w") as file:
+        file.write(("#" * (side + 1) + "\n") * side)  # No mask reaches the last column.
+    with open("passes", "w") as file:
+        for n in range(masks):
+            date = datetime.date(2010, 1, 1) + datetime.timedelta(n // per_day)
+            file.write(f"scene s{n} {date} 0 0\n")
+            write_mask(file, side, share, block)
+    run("new", "order", "region", "--days", str(span))
+    run("add", "order", "passes")
+    with open("last", "w") as file:
+        file.write(f"scene last {date} 0 0\n" + run("map", "order").replace("o", "x").replace("#", "o"))
+
+
+def seconds_to(command, *arguments, printing):
+    shutil.copy("order", "copy")
+    before = resource.getrusage(resource.RUSAGE_CHILDREN)
+    assert printing in run(command, "copy", *arguments)
+    after = resource.getrusage(resource.RUSAGE_CHILDREN)
+    return after.ru_utime + after.ru_stime - before.ru_utime - before.ru_stime
+
+
+def check_choosing(**kind):
+    start_order(**kind)
+    commands = [(["status"], "outstanding"), (["best"], "best"), (["close"], "closed"), (["add", "last"], "complete")]
+
+    # Other work on the machine only adds time, so each command is judged by the quicker of two runs.
+    rounds = [[seconds_to(*command, printing=word) for command, word in commands] for _ in range(2)]
+    status, *choosing = map(min, zip(*rounds))
+    print(kind, f"status {status:.2f} s; best, close and add", *(f"{s / status:.1f}x" for s in choosing))
+    assert max(choosing) < 5 * status, (kind, status, choosing)
+    os.remove("order")
+
+
+if __name__ == "__main__":
+    check_choosing(side=1000, span=365, masks=365, share=0.02, block=10)
