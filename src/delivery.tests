@@ -1,5 +1,6 @@
-import ./grid { Scene }
-import ./samples { Picture, Shape, gaps, region, scene, scenes_of }
+import random
+import ./grid { Region, Scene }
+import ./samples { Picture, Shape, gaps, marked, region, scene, scenes_of }
 
 fn narrowed(drawing: Str, scenes: [Scene]) -> List<Scene> {
   var held = Coverage.new(region(drawing))
@@ -44,4 +45,66 @@ test "no cell is lost, and no scene could be left out" (shape: Shape, pictures: 
   for shot in chosen {
     expect gaps(area, chosen.filter(other => other != shot)) != missing
   }
+}
+
+// Weighs every scene afresh for each pick. A tie goes to the newer scene, and then to the first.
+fn plain_picks(area: Region, scenes: [Scene]) -> List<Scene> {
+  clear = scenes.map(shot => marked(shot.mask, 'o', shot.left, shot.top))
+  var missing = marked(area.rows, '#'), picks = List<Scene>()
+  loop {
+    merits = List.filled_by(scenes.size, at => {
+      (clear[at].intersection(missing).size, scenes[at].taken.day_number(), -at)
+    })
+
+    (gain, _, earliness) = merits.max() else break
+    if gain == 0 { break }
+    picks.push(scenes[-earliness])
+    missing = missing.difference(clear[-earliness])
+  }
+
+  picks
+}
+
+// Drops the picks that aren't needed, last pick first.
+fn plain_delivery(area: Region, picks: [Scene]) -> List<Scene> {
+  missing = gaps(area, picks)
+  var chosen = copy picks
+  for at in reverse 0..chosen.size {
+    if gaps(area, chosen[..at] + chosen[at + 1..]) == missing { _ = chosen.remove(at) }
+  }
+
+  chosen
+}
+
+// One cell in `rarity` has the first of the two marks.
+fn speckled(edit rng: random.Rng, width: Int, height: Int, rarity: Int, marks: [Str; 2]) -> Text {
+  var drawing = ""
+  for _ in 0..height {
+    for _ in 0..width { drawing.add(marks[Int(rng.below(rarity) != 0)]) }
+    drawing.add(" ")
+  }
+
+  drawing
+}
+
+// The regions run from one cell to a few hundred, and the scenes reach past all their sides.
+test "the delivery is the one that's found by weighing every scene for each pick" (seed: u32) {
+  var rng = random.new(seed), scenes = List<Scene>()
+  width = rng.choice([1, 5, 63, 64, 65, 128, 150]) else panic("there are widths")
+  drawing = speckled(edit rng, width, 1 + rng.below(3), 8, [".", "#"])
+  for number in 0..rng.below(30) {
+    rarity = 1 + rng.below(4)
+    mask = speckled(edit rng, 1 + rng.below(2 * width), 1 + rng.below(4), rarity, ["o", "x"])
+    (left, top) = (rng.below(2 * width) - width, rng.below(4) - 2)
+    scenes.push(scene("s{number}", 1 + rng.below(2), mask, i32(left), i32(top)))
+  }
+
+  var held = Coverage.new(region(drawing))
+  for shot in scenes { held.add(shot) }
+  picks = plain_picks(held.region, scenes)
+  var ranks = Map<Text, Int>()
+  for rank, pick in picks { ranks[pick.name] = rank }
+  expect greedy_ranks(held) == ranks
+  narrow(edit held)
+  expect names(held.scenes) == names(plain_delivery(held.region, picks))
 }

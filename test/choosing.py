@@ -1,6 +1,7 @@
 #!/usr/bin/env python3
 """Times the commands that choose a delivery in the built program, $PROGRAM, against `status`."""
 import datetime
+import math
 import os
 import random
 import resource
@@ -16,10 +17,11 @@ def run(*arguments):
 
 
 def write_mask(file, side, share, block):
-    """Draws a square in which this share of the blocks is clear."""
+    """Draws a square in which about this share of the blocks is clear."""
+    sky = (b"o" * round(share * 256)).ljust(256, b"x")
     for _ in range(side // block):
-        marks = rng.choices(["o" * block, "x" * block], [share, 1 - share], k=side // block)
-        file.write(("".join(marks) + "\n") * block)
+        marks = rng.randbytes(side // block).translate(sky).decode()
+        file.write((marks.replace("o", "o" * block).replace("x", "x" * block) + "\n") * block)
 
 
 def start_order(side, span, masks, share, block, per_day=1):
@@ -59,3 +61,12 @@ def check_choosing(**kind):
 
 if __name__ == "__main__":
     check_choosing(side=1000, span=365, masks=365, share=0.02, block=10)
+
+    # The same goes however many masks share 30 million cells, and however thinly or finely they're
+    # clear. None has aged, since that would slow `status` too.
+    for masks in [50, 200, 800]:
+        for block in [1, 10]:
+            side = math.isqrt(30_000_000 // masks) // block * block
+            share = rng.uniform(4, 20) / masks
+            check_choosing(side=side, span=masks, masks=masks, share=share, block=block)
+    check_choosing(side=400, span=200, masks=200, share=0.5, block=1)
