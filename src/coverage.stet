@@ -1,7 +1,7 @@
 // Which cells of a region some scenes show clear. It knows nothing about dates.
 part proofs/coverage
 
-import ./grid { Region, Scene, have_different_names }
+import ./grid { Region, Scene, have_different_names, overlap }
 
 pub type CellState = unordered | outstanding | covered
 
@@ -160,11 +160,6 @@ fn count_row(edit line: List<Int>, region: Region, scene: Scene, row: Int, chang
   opened
 }
 
-// Returns the start and the end of the part of a stretch that lies in 0..limit.
-fn overlap(start: i32, length: Size, limit: Size) -> (Int, Int) {
-  (Int(start).clamp(0, limit), (Int(start) + length).clamp(0, limit))
-}
-
 // Returns the state of each cell of the region's drawing, row by row.
 pub fn Coverage.states(self) -> List<List<CellState>> {
   claim result.size == @region.rows.size
@@ -215,20 +210,6 @@ pub fn Coverage.is_full(self) -> Bool {
 
   prove (@gaps == 0) == every row, line in @looks { gaps_in_row(line, @region, row) == 0 }
   @gaps == 0
-}
-
-// Returns the number of outstanding cells that the scene would cover.
-pub fn Coverage.gain(self, scene: Scene) -> Int {
-  var gain = 0
-  (top, bottom) = overlap(scene.top, scene.mask.size, @looks.size)
-  for row in top..bottom {
-    (left, right) = overlap(scene.left, scene.mask[row - scene.top].size, @looks[row].size)
-    for column in left..right {
-      if scene.is_clear_at(column, row) and @state_at(column, row) == :outstanding { gain += 1 }
-    }
-  }
-
-  gain
 }
 
 // Each of the scenes is the only one to show some ordered cell.
@@ -291,7 +272,8 @@ fn Coverage.needs(self, scene: Scene) -> Bool {
   for row in top..bottom {
     (left, right) = overlap(scene.left, scene.mask[row - scene.top].size, @looks[row].size)
     for column in left..right {
-      if @region.has(column, row) and scene.is_clear_at(column, row) and @looks[row][column] == 1 {
+      // The count is tested first, since a speckled mask is slow to branch on.
+      if @looks[row][column] == 1 and @region.has(column, row) and scene.is_clear_at(column, row) {
         return true
       }
     }

@@ -1,6 +1,7 @@
 // Picks a small set of scenes to deliver. The search here only ranks them, so a mistake
 // in it can make the set larger, but can't leave a hole.
 import ./coverage { Coverage, are_all_needed, covers, show_all_of }
+import ./gaps { Gaps, Patch, cell_count }
 import ./grid { have_different_names }
 
 // Leaves only the scenes to deliver.
@@ -16,7 +17,8 @@ pub fn narrow(edit held: Coverage) {
   held.drop_redundant(scene => ranks.get(scene.name) else ranks.size)  // Unpicked ones rank last.
 }
 
-data Candidate { gain: Int, day: Int, index: Int }
+// `patches` are the gaps that the scene showed when it was last weighed, and `gain` counts them.
+data Candidate { patches: List<Patch>, gain: Int, day: Int, index: Int }
 
 // The larger gain wins, then the newer picture.
 fn is_better(a: Candidate, b: Candidate) -> Bool {
@@ -25,24 +27,25 @@ fn is_better(a: Candidate, b: Candidate) -> Bool {
 
 // Keeps picking the scene that covers the most of what's left, and numbers the picks by name.
 fn greedy_ranks(held: Coverage) -> Map<Text, Int> {
-  var picked = Coverage.new(held.region), ranks = Map<Text, Int>(), queue = Heap<Candidate>()
+  var uncovered = Gaps.new(held.region), ranks = Map<Text, Int>(), queue = Heap<Candidate>()
   for index, scene in held.scenes {
-    queue.push(
-      Candidate { gain: picked.gain(scene), day: scene.taken.day_number(), index },
-      is_better,
-    )
+    patches = uncovered.clear_in(scene)
+    gain = cell_count(patches)
+    queue.push(Candidate { patches, gain, day: scene.taken.day_number(), index }, is_better)
   }
 
   // Gains only shrink, so the first in the queue is the best one if its gain is still right.
-  while queue.pop(is_better) is some(candidate) {
-    scene = held.scenes[candidate.index]
-    gain = picked.gain(scene)
+  loop {
+    var candidate = queue.pop(is_better) else break
+    uncovered.trim(edit candidate.patches)
+    gain = cell_count(candidate.patches)
     if gain == 0 { continue }
     if gain < candidate.gain {
-      queue.push(Candidate { ..candidate, gain }, is_better)
+      candidate.gain = gain
+      queue.push(candidate, is_better)
     } else {
-      ranks[scene.name] = picked.scenes.size
-      picked.add(scene)
+      ranks[held.scenes[candidate.index].name] = ranks.size
+      uncovered.cover(candidate.patches)
     }
   }
 

@@ -73,6 +73,11 @@ pub proof fn only_clear_marks_count(scene: Scene, column: Int, row: Int) {
   }
 }
 
+// Returns the start and the end of the part of a stretch that lies in 0..limit.
+pub fn overlap(start: i32, length: Size, limit: Size) -> (Int, Int) {
+  (Int(start).clamp(0, limit), (Int(start) + length).clamp(0, limit))
+}
+
 pub spec fn have_different_names(scenes: [Scene]) -> Bool {
   scenes.all_distinct(scene => scene.name)
 }
