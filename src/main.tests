@@ -173,6 +173,17 @@ test "a wrong mask is withdrawn and corrected, but only while the order is open"
 const forest = `{"span":30,"today":"2026-06-01","region":{"rows":["####"]},"scenes":[`
   + `{"name":"west","taken":"2026-06-01","left":0,"top":0,"mask":["oo"]}]}`
 
+test "strips for a mistyped year are refused, and aren't today's" with scenarios {
+  with_order(() => {
+    header = "column,row,width,height,outstanding\n"
+    write_file("o", forest)
+    message = "can't list strips on 2025-07-05: the order's day is 2026-06-01"
+    expect_failure("strips o --on 2025-07-05", 1, message)
+    expect output("strips o --on 2026-07-05") == "{header}0,0,4,1,4\n"
+    expect output("strips o --on 2026-06-01") == "{header}2,0,2,1,2\n"
+  })
+}
+
 test "a late mask completes an order with a picture that has aged since" with scenarios {
   with_order(() => {
     write_file("o", forest)
