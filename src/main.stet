@@ -214,6 +214,13 @@ fn run(command: Command) -> Text {
           and if command is :close(_, _) | :resume(_) { order.differ_only_in_offer(was, now) }))
   }
 
+  // An open order's strips are those of the very day that was asked for.
+  claim before report.requests(listed, _, _, _) {
+    if command is :strips(_, asked) and asked.on is some(day) {
+      listed.is_complete() or listed.today == day
+    }
+  }
+
   match command {
     :new(file, region_file, options) => {
       created = Order.new(read_input(region_file, parse.region), options.days)
