@@ -21,7 +21,8 @@
    Closing may move the day that's shown back, until the order is resumed.
 9. An order has an ordered cell, and the scenes that it holds have different names.
 10. The delivery names exactly the completed order's scenes, or those chosen when it was closed.
-11. Every strip has a gap, and the strips' `outstanding` column adds up to the count in `status`.
+11. Every strip has a gap, and the strips' `outstanding` column adds up to the count in `status`, or
+    with `--on`, to the count that it would give on that day.
 12. A region or a mask is read just as it looks, or else refused. Every row of a mask counts where it
     was drawn, so a mask starts on the line right below its header.
 13. An order is never open while scenes that it was fed, and that weren't withdrawn, cover it within
@@ -34,9 +35,9 @@
 18. Without `--min-height`, or with 1, no strip is lengthened or joined to another.
 
 ## Other rules that a user would notice
-- An order's day comes from its commands, and not from the calendar. An earlier date for `advance` or
-  `strips --on` changes nothing.
-- `add` and `advance` refuse a date after tomorrow in UTC. `rewind` and `strips --on` take any date.
+- An order's day comes from its commands, and not from the calendar. An earlier date for `advance`
+  changes nothing.
+- `add` and `advance` refuse a date after tomorrow in UTC. `rewind` and `strips --on` take such a date.
 - `rewind` is refused on a completed order even for a date that isn't before its day.
 - The scenes of a feed that are dated after the day of completion are each reported as skipped. Kept
   scenes that aren't delivered go without a line.

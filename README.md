@@ -121,7 +121,7 @@ While an order is closed, `status`, `map` and `deliver` show its best day, and `
 | `close ORDER [--at-least PERCENT]` | Closes an open order on its best day, and lists its delivery. |
 | `resume ORDER` | Opens a closed order again, just as it was. |
 | `status ORDER`, `map ORDER` | Count or draw the covered (`o`) and outstanding (`#`) cells. |
-| `strips ORDER [--width 10] [--bridge 0] [--min-height 1] [--on DATE]` | Lists north-south strips to request, as CSV. `--bridge` runs a strip on through that many rows with no gap. `--min-height` lengthens shorter strips to that many rows. `--on` includes what will have reopened by then, and saves nothing. |
+| `strips ORDER [--width 10] [--bridge 0] [--min-height 1] [--on DATE]` | Lists north-south strips to request, as CSV. `--bridge` runs a strip on through that many rows with no gap. `--min-height` lengthens shorter strips to that many rows. `--on` includes what will have reopened by then, and saves nothing. It's refused for a date before an open order's day. |
 | `deliver ORDER` | Lists a completed or closed order's delivery as CSV. |
 
 `-` reads a region or scenes from standard input. The exit code is 1 if the command was refused, 2
@@ -201,7 +201,8 @@ Proved, for every input:
 - Each outstanding cell of an open order is in exactly one strip, and no strip is wider than
   `--width`. Before a strip is lengthened, each of its four edges has an outstanding cell.
 - The `outstanding` column counts those cells in each strip. It adds up to the count that `status`
-  prints, or with `--on`, to the count that it would print on that day.
+  prints, or with `--on`, to the count that it would print on that day. An open order's strips are
+  never listed for any day but the one given with `--on`.
 - No strip is shorter than `--min-height` or starts above row 0. A short one is lengthened as in
   "Strips long enough to request". With a height of 1, none is lengthened or joined.
 - If every strip can be lengthened without taking in another's outstanding cell, none is joined. If
@@ -227,7 +228,8 @@ Checked at run time:
 Only tested:
 - That the input files are read as they were written or else refused, as for text after a carriage
   return. That each command passes on its arguments, saves its change and prints its text, the exit
-  codes, and that a date in the future is refused.
+  codes, and that a date in the future is refused. That `--on` takes any date but one before an open
+  order's day.
 - The map, the rest of the status line, the lines about skipped and kept scenes and changed cells,
   and that a refused `rewind` names the newest scene. These are compared with a model.
 - How PERCENT is read and the share is printed, the line that `best` prints, that a closed order has

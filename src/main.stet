@@ -193,6 +193,20 @@ fn resume(file: cli.File) -> Text {
   }
 }
 
+fn list_strips(file: cli.File, options: Strips) -> Text {
+  var ahead = load(file)
+  ahead.refuse_if_closed()
+  if options.on is some(day) {
+    if not ahead.is_complete() and ahead.today is some(today) and day < today {
+      fail Refused { message: "can't list strips on {day}: the order's day is {today}" }
+    }
+
+    ahead.advance(day)
+  }
+
+  report.requests(ahead, options.width, options.bridge, options.min_height)
+}
+
 // Returns what to print.
 fn run(command: Command) -> Text {
   claim if command is :status(_) | :best(_) | :map(_) | :strips(_, _) | :deliver(_) {
@@ -237,12 +251,7 @@ fn run(command: Command) -> Text {
     :best(file) => report.best(load(file))
       else fail Refused { message: "no day has a covered cell" }
     :map(file) => report.map(load(file))
-    :strips(file, options) => {
-      var ahead = load(file)
-      ahead.refuse_if_closed()
-      if options.on is some(day) { ahead.advance(day) }
-      report.requests(ahead, options.width, options.bridge, options.min_height)
-    }
+    :strips(file, options) => list_strips(file, options)
     :deliver(file) => report.delivery(load(file))
       else fail Refused { message: "{file.text()} isn't complete yet" }
   }

@@ -184,6 +184,23 @@ test "strips for a mistyped year are refused, and aren't today's" with scenarios
   })
 }
 
+test "only an open order that has a day refuses strips for an earlier one" with scenarios {
+  with_order(() => {
+    expect output("strips o --on 1900-01-01") == output("strips o")
+
+    _ = output("add o west")
+    _ = output("advance o 2020-06-10")
+    message = "can't list strips on 2020-06-09: the order's day is 2020-06-10"
+    expect_failure("strips o --on 2020-06-09", 1, message)
+
+    _ = output("close o")
+    expect_failure("strips o --on 2020-05-31", 1, is_closed)
+    _ = output("resume o")
+    _ = output("add o east south")
+    expect output("strips o --on 2020-05-31") == "column,row,width,height,outstanding\n"
+  })
+}
+
 test "a late mask completes an order with a picture that has aged since" with scenarios {
   with_order(() => {
     write_file("o", forest)
