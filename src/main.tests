@@ -430,6 +430,23 @@ test "a bad scene refuses the whole feed" with scenarios {
   })
 }
 
+const no_scene = "this file has no scene (use advance for a day with no pass)"
+
+test "a failed download doesn't pass for a feed" with scenarios {
+  with_order(() => {
+    write_file("o", forest)
+    write_file("east.txt", "scene east 2026-06-02 2 0\nox\n")
+    write_file("failed.txt", "")
+    write_file("quiet.txt", "// No passes today\n\n")
+    expect_failure("add o east.txt failed.txt", 1, "failed.txt:1: {no_scene}")
+    expect_failure("add o quiet.txt", 1, "quiet.txt:1: {no_scene}")
+    expect_failure("add o -", 1, "-:1: {no_scene}")
+    expect output("add o -", "scene west 2026-06-01 0 0\noo\n")
+      == "Skipped west: it was added before\n0 cells newly covered, 0 reopened\n"
+        + "2026-06-01: 2 of 4 cells covered, 2 outstanding\n"
+  })
+}
+
 test "an indented row doesn't slide over cells that weren't seen clear" with scenarios {
   with_order(() => {
     message = "-:3: this row isn't indented like the one above (use . for an empty cell)"
