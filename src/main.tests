@@ -447,6 +447,37 @@ test "a failed download doesn't pass for a feed" with scenarios {
   })
 }
 
+table Download | text: Str                          | has_scene: Bool {
+  scene        | "scene w 2020-06-01 0 0\noo\nox\n" | true
+  nothing      | ""                                 | false
+  blank        | " \r\n\n"                          | false
+  order_mark   | "\u{feff}"                         | false
+  comment      | "// scene w 2020-06-01 0 0\n// oo" | false
+  one_line     | "// June\u{2028}scene w 2020-06-01 0 0\u{2028}oo" | false
+}
+
+type Downloads = List<Download> where 1 <= it.size <= 3
+
+test "a feed is accepted only if each of its files has a scene" (
+  downloads: Downloads,
+  is_last_piped: Bool,
+) with scenarios {
+  earlier = each("advance o 2020-05-01", "add o west", "add o west east south")
+  with_order(() => {
+    _ = output(earlier)
+    var names = List.filled_by(downloads.size, at => "file{at}")
+    for at, download in downloads { write_file(names[at], download.text) }
+    if is_last_piped { names[names.size - 1] = "-" }
+
+    (command, input) = ("add o {names.join(" ")}", downloads[downloads.size - 1].text)
+    if downloads.find_where(download => not download.has_scene) is some(at) {
+      expect_failure(command, 1, "{names[at]}:1: {no_scene}", input)
+    } else {
+      _ = output(command, input)
+    }
+  })
+}
+
 test "an indented row doesn't slide over cells that weren't seen clear" with scenarios {
   with_order(() => {
     message = "-:3: this row isn't indented like the one above (use . for an empty cell)"

@@ -31,6 +31,7 @@ pub fn region(text: Str) -> Region {
 }
 
 pub fn scenes(text: Str) -> List<Scene> {
+  claim if succeeds { not result.is_empty() }
   claim if succeeds {
     every found in result { found.is_well_drawn() }
   }
