@@ -48,6 +48,8 @@
 - One malformed scene refuses the whole `add`. So does, in an open order, a different scene with the
   name of one that's kept, however old, or in the same feed. A name is free again once its scene is
   withdrawn.
+- A file with no scene counts as a malformed scene on its line 1, even for a completed order.
+  Standard input is read only once, so a second `-` is such a file.
 - A scene's name starts with an ASCII letter or digit, and has only those and `_ - . :`.
 - A region needs an ordered cell. The rows of a region, or of one mask, are all the same length.
   Spaces can't stand for cells: a drawing may be indented as a whole, and spaces after a row are

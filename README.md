@@ -16,10 +16,11 @@ Draw the region, with `#` for an ordered cell and `.` for any other. Its top lef
 
 A scene is a line `scene NAME DATE COLUMN ROW` that places its top left, and then its mask: `o` is
 clear, `x` is cloud and `.` is outside the footprint. It may reach past the region on any side. A
-file holds any number of scenes, in any order. Blank lines and lines that start with `//` are skipped,
-but they can't come between two rows of a region or a mask, or between a mask and its header. A
-drawing's rows must be indented alike.
-Lines end in LF or CR LF. A line that has text after a carriage return is refused, even a comment.
+file holds one or more scenes, in any order. If any file has none, the whole `add` is refused, so use
+`advance` for a day with no pass. Blank lines and lines that start with `//` are skipped, but they
+can't come between two rows of a region or a mask, or between a header and its mask. A drawing's rows
+must be indented alike. Lines end in LF or CR LF. A line that has text after a carriage return is
+refused, even a comment.
 
     $ cat > june.txt <<END
     scene west-1 2026-06-01 0 0
@@ -212,8 +213,9 @@ Proved, for every input:
 Where the proofs stop:
 - They start from the region, scenes and options that were read. Of the input files, it's only
   proved that an accepted region or mask is a rectangle of its own marks, and that a region has at
-  least one `#`. Also that each scene has the name, column and row of a header in its file, and that
-  its mask's rows are the lines right below that header, in order.
+  least one `#`. Also that an accepted file of scenes has at least one, that each has the name, column
+  and row of a header in that file, and that its mask's rows are the lines right below that header,
+  in order.
 - They end before the order's file is written and the output is printed.
 - They cover the calls that return, and don't rule out a panic or running out of memory.
 

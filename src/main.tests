@@ -371,7 +371,6 @@ test "a closed order refuses strips and every change, even one that would do not
     for command in [
       "add o east",
       "add o west",
-      "add o -",
       "advance o 2020-07-02",
       "advance o 2020-06-01",
       "rewind o 2020-05-01",
@@ -398,6 +397,7 @@ test "a closed order says so even if the command has a mistake too" with scenari
     future = "scene f is dated 2202-07-03, which is in the future"
     expect_failure("add o -", 1, "{future}, and {is_closed}", "scene f 2202-07-03 0 0\no")
     expect_failure("add o -", 1, "-:1: expected: scene NAME DATE COLUMN ROW, and {is_closed}", "oo")
+    expect_failure("add o -", 1, "-:1: {no_scene}, and {is_closed}")
     expect_failure("add o gone", 2, `"gone": no such file or folder`)
     expect_failure("advance gone 2202-07-03", 1, "2202-07-03 is in the future")
   })
@@ -656,6 +656,7 @@ fn Model.walk_to(edit self, day: Int) {
 
 // Returns the lines about skipped and old scenes, or none if the feed is refused.
 fn Model.add(edit self, passes: [Pass]) -> List<Text>? {
+  if passes.is_empty() { return none }
   var lines = List<Text>(), arrivals = List<Pass>()
   for pass in passes {
     if (@held + arrivals).first_where(other => other.name == pass.name) is some(namesake) {

@@ -10,6 +10,7 @@ pub table Problem | message: Str {
   split_rows      | "a blank line or a comment splits this row from the one above"
   split_mask      | "a blank line or a comment splits this mask from its header"
   bare_return     | "this line has text after a carriage return (end lines with LF or CR LF)"
+  no_scene        | "this file has no scene (use advance for a day with no pass)"
   bad_header      | "expected: scene NAME DATE COLUMN ROW"
   bad_name        | "a name starts with a letter or a digit, and has only those and _ - . :"
   bad_date        | "expected a date such as 2026-06-01"
@@ -43,6 +44,7 @@ pub fn scenes(text: Str) -> List<Scene> {
   }
 
   lines = content_lines(text)
+  if lines.is_empty() { fail Mistake { line_number: 1, problem: :no_scene } }
   var found = List<Scene>(), start = 0
   while start < lines.size {
     invariant every done in found {

@@ -23,7 +23,7 @@ test "each scene has a header and a mask" {
   expect second.mask.value == ["x"]
 }
 
-expect scenes("// No passes today\n").is_empty()
+expect scenes("// No passes today\n") fails Mistake { line_number: 1, problem: :no_scene }
 
 table Malformed  | text: Str                            | line: Int | problem: Problem {
   no_header      | "oo\noo"                             | 1         | :bad_header
