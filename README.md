@@ -152,9 +152,11 @@ twice its size to look at an order, and over three times to change it. On 25 mil
 | 31 days, all fresh | 800 MB | 1 second, 1.8 GB | 3 seconds, 2.8 GB |
 | 62 days | 1.6 GB | 4 seconds, 3.5 GB | 8 to 12 seconds, 5.1 GB |
 
-On a 62-day order of that size, `best` and `close` took about five times as long as `status`, mostly
-to choose among 31 scenes that were all needed. While it was closed, `status` took nearly twice as long
-as when it was open, since the delivery is checked against the best day.
+`best`, `close` and the `add` that completes an order take about three times as long as `status`, and
+under five, even with hundreds of masks to choose from. With 93 passes over 25 million cells, each a
+twelfth clear, `status` took 6 seconds, `best` and that `add` 17, and `close` 22. With 365 passes over
+a million cells, each 2% clear, `status` took 1 second and the others about 3. While an order is
+closed, `status` takes two or three times as long, since the delivery is checked against the best day.
 
 A long history costs no look at the whole region for each of its days. With 60,000 tiny scenes over
 30,000 days and `--days 3650`, `status` and `best` each took under 0.1 seconds. Only an `add` that goes
@@ -236,8 +238,11 @@ Only tested:
   and that a refused `rewind` names the newest scene. These are compared with a model.
 - How PERCENT is read and the share is printed, the line that `best` prints, that a closed order has
   no strips, and that its refusals say that it's closed.
-- That the time for a long backlog, or to find its best day, doesn't grow as its days times its cells.
+- That the time for a long backlog, or to find its best day, doesn't grow as its days times its cells,
+  and that choosing a delivery from many masks takes under five times as long as `status`.
+  slow/choosing.py tries that on 25 million cells, and has to be run by hand.
 - That the delivery is chosen from all the fresh scenes, and prefers wide ones and then newer ones.
+  The choice is compared with a model.
 - That neighboring outstanding cells share a strip, which column a strip starts in, the order of the
   strips, and `--bridge`.
 - That the order's file survives a kill, a power loss, a failing disk and two commands at once.
