@@ -144,13 +144,8 @@ which a shell shows as 141.
 
 An open order's file grows by about a byte for each cell of each mask, however old, until the scene
 is withdrawn or the order completes. Every command reads and checks the whole file, and one that
-changes the order writes it all again. So time and memory grow with the file: memory is a little over
-twice its size to look at an order, and over three times to change it. On 25 million cells:
-
-| Masks kept | File | `status` | `add` of one small scene |
-|-|-|-|-|
-| 31 days, all fresh | 800 MB | 1 second, 1.8 GB | 3 seconds, 2.8 GB |
-| 62 days | 1.6 GB | 4 seconds, 3.5 GB | 8 to 12 seconds, 5.1 GB |
+changes the order writes it all again. So time grows with the file. On 25 million cells with 31 daily
+masks, `status` took 2 seconds and an `add` of one small scene 3. With 62, they took 7 and 9.
 
 `best`, `close` and the `add` that completes an order take about three times as long as `status`, and
 under five, even with hundreds of masks to choose from. With 93 passes over 25 million cells, each a
@@ -164,6 +159,34 @@ through those days, as for a late mask, looks at the date of each scene that was
 
 On 25 million cells, `strips` took about 0.2 seconds with or without `--min-height`, however large that
 was. Strips that nest inside one another cost more: 1,250 of them with `--width 5000` took 7 seconds.
+
+### Memory
+
+To pick a machine, add up these. The sum is enough for any command, whether the order is young, old,
+closed or complete.
+
+| For | Allow |
+|-|-|
+| The order's file, and any files given to `add` | 3.5 times their size, or 2.5 if the command saves nothing |
+| Each cell of the region's drawing, ordered or not | 25 bytes |
+| Each scene | 400 bytes |
+| Each row of a mask | 100 bytes |
+| Each row of the region | 200 bytes |
+| Each strip that `strips` lists | 50 bytes |
+| The program itself | 10 MB |
+
+So a young order's memory goes by its region, and an old one's by its file. Size the machine for the
+file that the order will grow to. The rule was measured by hand on 30 orders, with 2 to 70,000 columns
+and up to 400 million cells. The most that a command used was between half the sum and 96% of it. These
+were the peaks on 25 million cells:
+
+| Order | File | `status` | `best` | Small `add` | `close` | `status` once closed | The rule |
+|-|-|-|-|-|-|-|-|
+| One pass over a tenth | 28 MB | 290 MB | 490 MB | 340 MB | 570 MB | 540 MB | 730 MB |
+| The same, once that has aged | 28 MB | 510 MB | 510 MB | 510 MB | 570 MB | 540 MB | 730 MB |
+| 31 daily masks, all fresh | 800 MB | 1.8 GB | 1.8 GB | 2.7 GB | 2.9 GB | 2.1 GB | 3.5 GB |
+| 62 daily masks | 1.6 GB | 3.6 GB | 3.6 GB | 5.0 GB | 5.3 GB | 3.7 GB | 6.2 GB |
+| 1.5 million scenes of 5 by 5 | 190 MB | 1.2 GB | 1.7 GB | 1.5 GB | 1.9 GB | 1.8 GB | 2.7 GB |
 
 ## What's proved, and what's tested
 
