@@ -1,10 +1,7 @@
 # Notes
 
 ## Open questions about the spec
-- What should `--min-height` do when a lengthened strip would take in another strip's outstanding
-  cell? The ticket doesn't say, and following it there would request and count that cell twice,
-  against rules 6 and 11. For now those strips are joined, as described below, so a joined strip may
-  be wider than its parts, and one that was tall enough may grow. Is joining what the desk wants?
+None.
 
 ## Rules that must always hold
 1. Every ordered cell is counted exactly once, as covered or as outstanding.
