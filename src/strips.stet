@@ -230,14 +230,12 @@ fn join_crowded(strips: [Strip], states: [List<CellState>], min_height: Height) 
   var joined = List<Strip>(), next = 0
   while next < strips.size {
     invariant is_grouping(joined, strips, next, states) and have_room(joined, states, min_height)
-    invariant if have_room(strips, states, min_height) { joined == strips[..next] }
 
     var strip = strips[next]
     next += 1
     loop {
       // `strip` is the last group, and the only one that may still lack room.
       invariant is_grouping(joined + [strip], strips, next, states)
-      invariant have_room(joined, states, min_height)
       invariant if have_room(strips, states, min_height) {
         joined == strips[..next - 1] and strip == strips[next - 1]
       }

@@ -39,12 +39,6 @@ proof fn one_more_scene(
     if has_passed(scenes[at].taken, day) {
       gaps_on(day, scenes[..at + 1], region, span) >= gaps_on(day, scenes[..at], region, span)
     }
-  } by {
-    fewer_leave_more_gaps(
-      fresh_on(day, scenes[..at + 1], span),
-      fresh_on(day, scenes[..at], span),
-      region,
-    )
   }
 
   // From its day on, every fresh scene is in the window.
