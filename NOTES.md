@@ -30,6 +30,8 @@ None.
 16. A closed order is never called complete, and an order never closes by itself.
 17. No listed strip is shorter than `--min-height`, or starts above row 0.
 18. Without `--min-height`, or with 1, no strip is lengthened or joined to another.
+19. A refused command saves nothing.
+20. The same order always gets the same delivery, from one release to the next.
 
 ## Other rules that a user would notice
 - An order's day comes from its commands, and not from the calendar. An earlier date for `advance`
@@ -38,6 +40,9 @@ None.
 - `rewind` is refused on a completed order even for a date that isn't before its day.
 - The scenes of a feed that are dated after the day of completion are each reported as skipped. Kept
   scenes that aren't delivered go without a line.
+- A delivery is chosen by picking the scene that clears the most of what's left, until none clears
+  any. A tie goes to the newer scene, and then to the one that was added first. Picks that the others
+  make redundant are then dropped, last pick first.
 - A scene that repeats a kept one is skipped with a line that says so.
 - "Kept NAME: it's too old to count today" is printed for a new scene that was already too old on the
   order's day before the feed, unless the feed completes the order. A scene that its own feed ages

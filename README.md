@@ -177,7 +177,7 @@ closed or complete.
 
 So a young order's memory goes by its region, and an old one's by its file. Size the machine for the
 file that the order will grow to. The rule was measured by hand on 30 orders, with 2 to 70,000 columns
-and up to 400 million cells. The most that a command used was between half the sum and 96% of it. These
+and up to 400 million cells. The most that a command used was from about half the sum to 96% of it. These
 were the peaks on 25 million cells:
 
 | Order | File | `status` | `best` | Small `add` | `close` | `status` once closed | The rule |
@@ -239,8 +239,8 @@ Where the proofs stop:
 - They start from the region, scenes and options that were read. Of the input files, it's only
   proved that an accepted region or mask is a rectangle of its own marks, and that a region has at
   least one `#`. Also that an accepted file of scenes has at least one, that each has the name, column
-  and row of a header in that file, and that its mask's rows are the lines right below that header,
-  in order.
+  and row of a header in that file, and that row N of its mask is the line N + 1 below that header.
+  That no row or scene is left out is only tested.
 - They end before the order's file is written and the output is printed.
 - They cover the calls that return, and don't rule out a panic or running out of memory.
 
