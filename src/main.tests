@@ -53,6 +53,51 @@ test "an order is covered pass by pass, and then delivered" with scenarios {
   })
 }
 
+test "the files of a feed may come in any order, and reach past the region" with scenarios {
+  with_order(() => {
+    expect output("new p - --days 2", "// The north wood\n\n  .##\n  ###\n")
+      == "No scenes yet: 0 of 5 cells covered, 5 outstanding\n"
+    write_file("a.txt", "scene a 2026-03-01 -1 0\noooo\nxoxx\n")
+    write_file("b.txt", "scene b 2026-03-02 1 1\nox\n")
+    expect output("add p b.txt a.txt")
+      == "4 cells newly covered, 0 reopened\n2026-03-02: 4 of 5 cells covered, 1 outstanding\n"
+    expect output("advance p 2026-03-04")
+      == "0 cells newly covered, 3 reopened\n2026-03-04: 1 of 5 cells covered, 4 outstanding\n"
+    expect_failure("deliver p", 1, "p isn't complete yet")
+  })
+}
+
+test "of two equal scenes the first is delivered, and stays so as the days pass" with scenarios {
+  with_order(() => {
+    write_file("o", `{"span":30,"region":{"rows":["######"]},"scenes":[]}`)
+    feed = "scene west-b 2026-06-01 0 0\noooxxx\nscene west-a 2026-06-01 0 0\noooxxx\n"
+      + "scene middle 2026-06-01 0 0\nxoooox\nscene east 2026-06-02 0 0\nxxxooo\n"
+    complete = "2026-06-02: complete, 6 cells covered by 2 scenes\n"
+      + "taken,scene\n2026-06-01,west-b\n2026-06-02,east\n"
+    expect output("add o -", feed) == "6 cells newly covered, 0 reopened\n{complete}"
+    expect output("advance o 2026-12-01") == "0 cells newly covered, 0 reopened\n{complete}"
+  })
+}
+
+test "a closed order delivers the scenes in its file, even if others would do" with scenarios {
+  with_order(() => {
+    write_file(
+      "o",
+      `{"span":30,"today":"2026-08-01","region":{"rows":["##"]},"scenes":[`
+        + `{"name":"a","taken":"2026-06-01","left":0,"top":0,"mask":["ox"]},`
+        + `{"name":"b","taken":"2026-06-01","left":0,"top":0,"mask":["ox"]}],"offered":["b"]}`,
+    )
+    expect output("deliver o") == "taken,scene\n2026-06-01,b\n"
+  })
+}
+
+test "a short strip is joined even to one that's tall enough" with scenarios {
+  with_order(() => {
+    write_file("o", `{"span":30,"region":{"rows":["#..","...","###","###","###"]},"scenes":[]}`)
+    expect output("strips o --min-height 3") == "column,row,width,height,outstanding\n0,0,3,5,10\n"
+  })
+}
+
 test "an order's own span decides when cells reopen" with scenarios {
   with_order(() => {
     _ = output("new short wood --days 29")
