@@ -3,6 +3,7 @@ import cli
 import io
 import system
 import time { Date }
+import ./dates
 import ./grid { Scene }
 import ./order {
   CloseError, Closed, Conflict, NotClosed, Order, RewindError, Unused, WithdrawError,
@@ -88,7 +89,7 @@ spec fn may_become(was: Order, now: Order) -> Bool {
 }
 
 spec fn is_no_earlier(was: Order, now: Order) -> Bool {
-  if was.today is some(day) { order.has_reached(now.today, day) }
+  if was.today is some(day) { dates.has_reached(now.today, day) }
 }
 
 fn load(file: cli.File) -> Order { decode(file, io.read(file.path())) }

@@ -6,6 +6,10 @@ import ./coverage {
   Coverage, Window, are_all_needed, compare_gaps, covers, fewer_leave_more_gaps, gaps_left,
   no_gap_means_covered, show_all_of,
 }
+import ./dates {
+  coverage_on, drop_too_old, fresh_on, fresh_ones_age, has_passed, has_reached, is_fresh,
+  is_oldest_first, newest_day,
+}
 import ./delivery
 import ./grid { Region, Scene, have_different_names }
 import ./percent { Percent }
@@ -60,20 +64,6 @@ pub type Order {
   claim every method except [rewind] {
     if old @today is some(day) { @is_complete() or has_reached(@today, day) }
   }
-
-fn is_fresh(scene: Scene, today: Date?, span: u32) -> Bool {
-  today is some(day) and 0 <= days_between(scene.taken, day) <= span
-}
-
-pub fn has_reached(today: Date?, day: Date) -> Bool {
-  today is some(now) and days_between(day, now) >= 0
-}
-
-fn has_passed(today: Date?, day: Date) -> Bool { today is some(now) and days_between(day, now) > 0 }
-
-spec fn fresh_on(today: Date?, scenes: [Scene], span: u32) -> [Scene] {
-  scenes.filter(scene => today is some(day) and 0 <= days_between(scene.taken, day) <= span)
-}
 
 // Either the scenes are a delivery for today, or there's no day on which they cover the region.
 spec fn is_settled(scenes: [Scene], region: Region, today: Date?, span: u32) -> Bool {
@@ -177,17 +167,6 @@ pub fn Order.restore(region: Region, span: u32, today: Date?, take scenes: List<
   Order { span, today, kept: scenes, coverage: restored, offer: none }
 }
 
-fn coverage_on(today: Date?, scenes: [Scene], region: Region, span: u32) -> Coverage {
-  claim result.region == region and result.scenes == fresh_on(today, scenes, span)
-
-  var counted = Coverage.new(region)
-  for scene in scenes {
-    if is_fresh(scene, today, span) { counted.add(scene) }
-  }
-
-  counted
-}
-
 fn ever_cover(scenes: [Scene], region: Region, span: u32) -> Bool {
   proved require region.has_ordered_cell()
   claim result == not never_cover(scenes, region, span)
@@ -231,10 +210,6 @@ pub fn Order.advance(edit self, day: Date) {
   proof fresh_ones_age(@today, day, @kept, @span)
   drop_too_old(edit @coverage, day, @span)
   @today = day
-}
-
-fn drop_too_old(edit held: Coverage, day: Date, span: u32) {
-  held.retain(scene => days_between(scene.taken, day) <= span)
 }
 
 // `later_scene` holds the newest of the kept scenes.
@@ -390,12 +365,6 @@ fn Order.take_in(edit self, arrivals: [Scene]) {
   } else if start is some(day) {
     proof fewer_never_cover(before + arrivals, @kept, @coverage.region, @span)
     @advance(day)  // It may have been moved on past its newest scene.
-  }
-}
-
-spec fn is_oldest_first(scenes: [Scene]) -> Bool {
-  every j, scene in scenes {
-    every i in 0..j { has_reached(scene.taken, scenes[i].taken) }
   }
 }
 

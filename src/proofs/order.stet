@@ -12,13 +12,6 @@ proof fn filter_twice(
   if scenes.size > 0 { filter_twice(scenes[..scenes.size - 1], first, second, both) }
 }
 
-// Moving on only ever takes scenes out of the fresh ones.
-proof fn fresh_ones_age(today: Date?, day: Date, scenes: [Scene], span: u32) {
-  require not has_passed(today, day), every scene in scenes { has_reached(today, scene.taken) }
-  claim fresh_on(today, scenes, span).filter(scene => days_between(scene.taken, day) <= span)
-    == fresh_on(day, scenes, span)
-}
-
 proof fn fewer_leave_a_gap(fewer: [Scene], more: [Scene], region: Region) {
   require not covers(more, region), every scene in fewer { more.has(scene) }
   claim not covers(fewer, region)
@@ -114,15 +107,6 @@ proof fn fewer_do_not_cover_before(
   } by {
     day_has_a_gap(day, fewer, fresh_on(day, more, span), region, span)
   }
-}
-
-spec fn newest_day(scenes: [Scene]) -> Date? {
-  claim every scene in scenes { has_reached(result, scene.taken) }
-  claim scenes.size == 0 or any scene in scenes { result == scene.taken }
-
-  last = scenes.last() else return none
-  before = newest_day(scenes[..scenes.size - 1])
-  if has_reached(before, last.taken) { before } else { last.taken }
 }
 
 proof fn without_name(name: Str, today: Date?, kept: [Scene], region: Region, span: u32) {

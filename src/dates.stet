@@ -1,0 +1,57 @@
+// The rules for dates: how a day compares with an order's, and which scenes are fresh on it.
+import time { Date, days_between }
+import ./coverage { Coverage }
+import ./grid { Region, Scene }
+
+pub fn is_fresh(scene: Scene, today: Date?, span: u32) -> Bool {
+  today is some(day) and 0 <= days_between(scene.taken, day) <= span
+}
+
+pub fn has_reached(today: Date?, day: Date) -> Bool {
+  today is some(now) and days_between(day, now) >= 0
+}
+
+pub fn has_passed(today: Date?, day: Date) -> Bool {
+  today is some(now) and days_between(day, now) > 0
+}
+
+pub spec fn fresh_on(today: Date?, scenes: [Scene], span: u32) -> [Scene] {
+  scenes.filter(scene => today is some(day) and 0 <= days_between(scene.taken, day) <= span)
+}
+
+pub fn coverage_on(today: Date?, scenes: [Scene], region: Region, span: u32) -> Coverage {
+  claim result.region == region and result.scenes == fresh_on(today, scenes, span)
+
+  var counted = Coverage.new(region)
+  for scene in scenes {
+    if is_fresh(scene, today, span) { counted.add(scene) }
+  }
+
+  counted
+}
+
+pub fn drop_too_old(edit held: Coverage, day: Date, span: u32) {
+  held.retain(scene => days_between(scene.taken, day) <= span)
+}
+
+pub spec fn is_oldest_first(scenes: [Scene]) -> Bool {
+  every j, scene in scenes {
+    every i in 0..j { has_reached(scene.taken, scenes[i].taken) }
+  }
+}
+
+pub spec fn newest_day(scenes: [Scene]) -> Date? {
+  claim every scene in scenes { has_reached(result, scene.taken) }
+  claim scenes.size == 0 or any scene in scenes { result == scene.taken }
+
+  last = scenes.last() else return none
+  before = newest_day(scenes[..scenes.size - 1])
+  if has_reached(before, last.taken) { before } else { last.taken }
+}
+
+// Moving on only ever takes scenes out of the fresh ones.
+pub proof fn fresh_ones_age(today: Date?, day: Date, scenes: [Scene], span: u32) {
+  require not has_passed(today, day), every scene in scenes { has_reached(today, scene.taken) }
+  claim fresh_on(today, scenes, span).filter(scene => days_between(scene.taken, day) <= span)
+    == fresh_on(day, scenes, span)
+}
