@@ -2,6 +2,10 @@
 part closing, proofs/closing, proofs/order
 
 import time { Date, days_between }
+import ./completion {
+  count_until_covered, do_not_cover_before, fewer_do_not_cover_before, fewer_leave_a_gap,
+  fewer_never_cover, never_cover, past_is_unchanged,
+}
 import ./coverage {
   Coverage, Window, are_all_needed, compare_gaps, covers, fewer_leave_more_gaps, gaps_left,
   no_gap_means_covered, show_all_of,
@@ -71,18 +75,6 @@ spec fn is_settled(scenes: [Scene], region: Region, today: Date?, span: u32) -> 
     (every scene in scenes { is_fresh(scene, today, span) }) and are_all_needed(scenes, region)
   } else {
     never_cover(scenes, region, span)
-  }
-}
-
-spec fn never_cover(scenes: [Scene], region: Region, span: u32) -> Bool {
-  every day: Date { not covers(fresh_on(day, scenes, span), region) }
-}
-
-spec fn do_not_cover_before(today: Date?, scenes: [Scene], region: Region, span: u32) -> Bool {
-  every day: Date {
-    if today is some(now) and days_between(day, now) > 0 {
-      not covers(fresh_on(day, scenes, span), region)
-    }
   }
 }
 
@@ -366,64 +358,6 @@ fn Order.take_in(edit self, arrivals: [Scene]) {
     proof fewer_never_cover(before + arrivals, @kept, @coverage.region, @span)
     @advance(day)  // It may have been moved on past its newest scene.
   }
-}
-
-// Moves a coverage on from the day `start`, by counting in `scenes[from..]` a day at a time. Stops
-// on the first day that it's full, or else on the last scene's day, and returns that day.
-fn count_until_covered(
-  edit counted: Coverage,
-  start: Date?,
-  scenes: [Scene],
-  from: Size,
-  span: u32,
-) -> Date? {
-  proved require from <= scenes.size and counted.scenes == fresh_on(start, scenes[..from], span)
-  proved require every scene in scenes[..from] { has_reached(start, scene.taken) }
-  proved require every j in from..scenes.size {
-    not has_passed(start, scenes[j].taken)
-      and every i in from..j { has_reached(scenes[j].taken, scenes[i].taken) }
-  }
-
-  proved require do_not_cover_before(start, scenes, counted.region, span)
-  proved require counted.region.has_ordered_cell()
-  claim counted.region == old counted.region and counted.scenes == fresh_on(result, scenes, span)
-  claim do_not_cover_before(result, scenes, counted.region, span)
-  claim result == start or any scene in scenes[from..] { result == scene.taken }
-  claim scenes.is_empty() or result is not none
-  claim if have_different_names(scenes) { have_different_names(counted.scenes) }
-  claim covers(counted.scenes, counted.region) == not never_cover(scenes, counted.region, span)
-  claim if not covers(counted.scenes, counted.region) {
-    every scene in scenes { has_reached(result, scene.taken) }
-  }
-
-  var today = start
-  for at in from..scenes.size {
-    invariant counted.scenes == fresh_on(today, scenes[..at], span)
-    invariant every scene in scenes[..at] { has_reached(today, scene.taken) }
-    invariant every j in at..scenes.size { not has_passed(today, scenes[j].taken) }
-
-    // The day only moves on from one that left a gap, and only as far as the next scene.
-    invariant do_not_cover_before(today, scenes, counted.region, span)
-
-    scene = scenes[at]
-    if not has_reached(today, scene.taken) {
-      if counted.is_full() { return today }
-      proof cannot_complete_before(scene.taken, today, scenes, counted.scenes, counted.region, span)
-      proof fresh_ones_age(today, scene.taken, scenes[..at], span)
-      drop_too_old(edit counted, scene.taken, span)
-      today = scene.taken
-    }
-
-    counted.add(scene)
-  }
-
-  prove if not covers(counted.scenes, counted.region) {
-    never_cover(scenes, counted.region, span)
-  } by {
-    no_later_day_covers(today, scenes, counted.region, span)
-  }
-
-  today
 }
 
 // An offered scene has the name of a different one, which is held or offered too.
