@@ -5,9 +5,8 @@ import system
 import time { Date }
 import ./dates
 import ./grid { Scene }
-import ./order {
-  CloseError, Closed, Conflict, NotClosed, Order, RewindError, Unused, WithdrawError,
-}
+import ./notice { Notice }
+import ./order { CloseError, Closed, Conflict, NotClosed, Order, RewindError, WithdrawError }
 import ./parse
 import ./percent { Percent }
 import ./report
@@ -66,7 +65,7 @@ fn create(file: cli.File, created: Order) {
 }
 
 // Applies `step` while other runs wait, saves the result, and describes it.
-fn change<E>(file: cli.File, step: pure fn(edit Order) -> List<Unused> fails E) -> Text {
+fn change<E>(file: cli.File, step: pure fn(edit Order) -> List<Notice> fails E) -> Text {
   // Whatever the step is, what's saved is the order that was read, or one that it may become.
   claim before saved.encode(now) { last decode returned was and may_become(was, now) }
 
@@ -74,8 +73,8 @@ fn change<E>(file: cli.File, step: pure fn(edit Order) -> List<Unused> fails E) 
   io.update(file.path(), contents => {
     var current = decode(file, contents else fail io.error(file.path(), :missing))
     before = current.shown().states()
-    unused = step(edit current)
-    description = report.change(before, current, unused)
+    notices = step(edit current)
+    description = report.change(before, current, notices)
     saved.encode(current).into_bytes()
   })
 

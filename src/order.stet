@@ -16,6 +16,7 @@ import ./dates {
 }
 import ./delivery
 import ./grid { Region, Scene, have_different_names }
+import ./notice { Notice, notices_for }
 import ./percent { Percent }
 
 // `span` is the most days that may lie between two of its pictures. An open order keeps every
@@ -262,13 +263,9 @@ pub fn Order.withdraw(edit self, name: Str) {
 // Two different scenes have this name.
 pub data Conflict { name: Text }
 
-// A scene that's too old is kept all the same. The others are skipped.
-pub type UnusedReason = repeated | too_old | not_needed
-pub data Unused { name: Text, reason: UnusedReason }
-
 // Takes in scenes, and completes the order on the first day that it can, past or present. Returns
-// the scenes that it had no use for.
-pub fn Order.feed(edit self, scenes: [Scene]) -> List<Unused> {
+// a notice for each scene that it skipped, or that it kept though it was already too old to count.
+pub fn Order.feed(edit self, scenes: [Scene]) -> List<Notice> {
   require every scene in scenes { scene.is_well_drawn() }
   claim fails
     == ((old self).is_closed()
@@ -293,7 +290,7 @@ pub fn Order.feed(edit self, scenes: [Scene]) -> List<Unused> {
   }
 
   @refuse_if_closed()
-  if @is_complete() { return unused(scenes, :not_needed) }
+  if @is_complete() { return notices_for(scenes, :skipped_after_completion) }
   var (arrivals, repeats) = without_repeats(@kept, scenes)
   arrivals.sort_by(scene => scene.taken)
   start = @today
@@ -308,12 +305,12 @@ pub fn Order.feed(edit self, scenes: [Scene]) -> List<Unused> {
   )
   if @is_complete() {
     later = arrivals.filter(scene => not has_reached(@today, scene.taken))
-    return repeats + unused(later, :not_needed)
+    return repeats + notices_for(later, :skipped_after_completion)
   }
 
   aged =
     arrivals.filter(scene => has_passed(start, scene.taken) and not is_fresh(scene, start, @span))
-  repeats + unused(aged, :too_old)
+  repeats + notices_for(aged, :kept_too_old)
 }
 
 // Keeps the new scenes, and settles on the first day that's covered, or else on the latest day.
@@ -369,7 +366,7 @@ spec fn has_conflict(held: [Scene], offered: [Scene]) -> Bool {
 }
 
 // Splits the offered scenes into the new ones and those that repeat a held or an earlier one.
-fn without_repeats(held: [Scene], offered: [Scene]) -> (List<Scene>, List<Unused>) {
+fn without_repeats(held: [Scene], offered: [Scene]) -> (List<Scene>, List<Notice>) {
   proved require have_different_names(held)
   claim fails == has_conflict(held, offered)
   claim if succeeds { have_different_names(result.0) }
@@ -387,7 +384,7 @@ fn without_repeats(held: [Scene], offered: [Scene]) -> (List<Scene>, List<Unused
     every scene in offered { held.has(scene) or result.0.has(scene) }
   }
 
-  var known = Map<Str, read Scene>(), arrivals = List<Scene>(), repeats = List<Unused>()
+  var known = Map<Str, read Scene>(), arrivals = List<Scene>(), repeats = List<Notice>()
   for at, scene in held {
     invariant every name, seen in known { seen.name == name and held.has(seen) }
     invariant every earlier in held[..at] {
@@ -412,7 +409,7 @@ fn without_repeats(held: [Scene], offered: [Scene]) -> (List<Scene>, List<Unused
 
     if known.get(scene.name) is some(namesake) {
       if namesake != scene { fail Conflict { name: scene.name } }
-      repeats.push(Unused { name: scene.name, reason: :repeated })
+      repeats.push(Notice { name: scene.name, kind: :skipped_repeat })
     } else {
       known[scene.name] = scene
       arrivals.push(scene)
@@ -420,8 +417,4 @@ fn without_repeats(held: [Scene], offered: [Scene]) -> (List<Scene>, List<Unused
   }
 
   (arrivals, repeats)
-}
-
-fn unused(scenes: [Scene], reason: UnusedReason) -> List<Unused> {
-  scenes.map(scene => Unused { name: scene.name, reason })
 }

@@ -34,7 +34,7 @@ test "an unsorted backlog completes on the first day that it can" {
   var order = fed("##", [])
   skipped = order.feed([scene("c", 90, "xx"), scene("b", 5, "xo"), scene("a", 1, "ox")])
   expect order.is_complete() and order.today == june(5) and order.names() == "a b"
-  expect skipped == [Unused { name: "c", reason: :not_needed }]
+  expect skipped == [Notice { name: "c", kind: :skipped_after_completion }]
 }
 
 test "every scene from after the day of completion is reported as skipped" {
@@ -42,7 +42,7 @@ test "every scene from after the day of completion is reported as skipped" {
   skipped =
     order.feed([scene("d", 3, "o"), scene("a", 1, "o"), scene("b", 2, "x"), scene("c", 2, "o")])
   expect skipped.map(later => later.name).join(" ") == "b c d"
-  expect skipped.all(later => later.reason == :not_needed)
+  expect skipped.all(later => later.kind == :skipped_after_completion)
 }
 
 test "the delivery is chosen from all of the last day's scenes" {
@@ -52,7 +52,7 @@ test "the delivery is chosen from all of the last day's scenes" {
 
 test "a late scene counts while it's fresh" {
   var order = fed("##", [scene("a", 40, "ox")])
-  expect order.feed([scene("b", 9, "xo")]) == [Unused { name: "b", reason: :too_old }]
+  expect order.feed([scene("b", 9, "xo")]) == [Notice { name: "b", kind: :kept_too_old }]
   expect not order.is_complete()
   expect order.feed([scene("c", 10, "xo")]).is_empty()
   expect order.is_complete() and order.today == june(40)
@@ -68,20 +68,21 @@ test "a late scene completes the order on the earliest day, which may be another
 test "a late scene that doesn't complete the order leaves its day and its cover alone" {
   var order = fed("###", [scene("a", 1, "oxx"), scene("c", 20, "xxo")])
   order.advance(june(40))
-  expect order.feed([scene("b", 2, "oxo")]) == [Unused { name: "b", reason: :too_old }]
+  expect order.feed([scene("b", 2, "oxo")]) == [Notice { name: "b", kind: :kept_too_old }]
   expect order.today == june(40) and order.names() == "c" and order.kept.size == 3
 }
 
 test "a completed order outlasts its pictures" {
   var order = fed("#", [scene("a", 1, "o")])
   order.advance(june(100_000))
-  expect order.feed([scene("a", 100_000, "x")]) == [Unused { name: "a", reason: :not_needed }]
+  expect order.feed([scene("a", 100_000, "x")])
+    == [Notice { name: "a", kind: :skipped_after_completion }]
   expect order.is_complete() and order.today == june(1) and order.names() == "a"
 }
 
 test "a scene that's fed twice counts once" {
   var order = fed("##", [scene("a", 1, "ox"), scene("a", 1, "ox")])
-  expect order.feed([scene("a", 1, "ox")]) == [Unused { name: "a", reason: :repeated }]
+  expect order.feed([scene("a", 1, "ox")]) == [Notice { name: "a", kind: :skipped_repeat }]
   expect order.names() == "a"
 }
 
@@ -96,7 +97,7 @@ test "an old scene holds its name until it's withdrawn" {
   var order = fed("##", [scene("a", 1, "ox")])
   if each(true, false) {
     order.advance(june(32))
-    expect order.feed([scene("a", 1, "ox")]) == [Unused { name: "a", reason: :repeated }]
+    expect order.feed([scene("a", 1, "ox")]) == [Notice { name: "a", kind: :skipped_repeat }]
     expect order.feed([scene("a", 32, "xo")]) fails Conflict { name: "a" }
   }
 

@@ -1,7 +1,8 @@
 // What the commands print.
 import time { Date }
 import ./coverage { CellState }
-import ./order { Offer, Order, Unused }
+import ./notice { Notice }
+import ./order { Offer, Order }
 import ./strips { Height, Strip, Width }
 
 pub fn summary(of: Order) -> Text {
@@ -134,16 +135,16 @@ pub fn delivery(of: Order) -> Text? {
   csv
 }
 
-fn explanation(scene: Unused) -> Text {
-  match scene.reason {
-    :repeated => "Skipped {scene.name}: it was added before\n"
-    :too_old => "Kept {scene.name}: it's too old to count today\n"
-    :not_needed => "Skipped {scene.name}: the order is complete\n"
+fn explanation(notice: Notice) -> Text {
+  match notice.kind {
+    :skipped_repeat => "Skipped {notice.name}: it was added before\n"
+    :kept_too_old => "Kept {notice.name}: it's too old to count today\n"
+    :skipped_after_completion => "Skipped {notice.name}: the order is complete\n"
   }
 }
 
 // Describes what a command did to an order whose cells were in the states `before`.
-pub fn change(before: [List<CellState>], after: Order, unused: [Unused]) -> Text {
+pub fn change(before: [List<CellState>], after: Order, notices: [Notice]) -> Text {
   var gained = 0, reopened = 0
   for row, line in after.shown().states() {
     for column, state in line {
@@ -152,7 +153,7 @@ pub fn change(before: [List<CellState>], after: Order, unused: [Unused]) -> Text
     }
   }
 
-  unused.map(explanation).join("")
+  notices.map(explanation).join("")
     + "{cells(gained)} newly covered, {reopened} reopened\n"
     + summary(after)
     + (delivery(after) else "")
