@@ -6,9 +6,10 @@ import time { Date }
 import ./dates
 import ./grid { Scene }
 import ./notice { Notice }
-import ./order { CloseError, Closed, Conflict, NotClosed, Order, RewindError, WithdrawError }
+import ./order { CloseError, Closed, NotClosed, Order, RewindError, WithdrawError }
 import ./parse
 import ./percent { Percent }
+import ./repeats { Conflict }
 import ./report
 import ./saved
 import ./strips { Height, Width }

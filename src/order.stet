@@ -18,6 +18,7 @@ import ./delivery
 import ./grid { Region, Scene, have_different_names }
 import ./notice { Notice, notices_for }
 import ./percent { Percent }
+import ./repeats { has_conflict, has_repeated_name, without_repeats }
 
 // `span` is the most days that may lie between two of its pictures. An open order keeps every
 // scene, and `coverage` counts those that are fresh on its day. A completed order stays on the day
@@ -169,20 +170,6 @@ fn ever_cover(scenes: [Scene], region: Region, span: u32) -> Bool {
   best_day(scenes, region, span) is some(best) and best.outstanding == 0
 }
 
-fn has_repeated_name(scenes: [Scene]) -> Bool {
-  claim result == not have_different_names(scenes)
-
-  var names = Set<Str>()
-  for at, scene in scenes {
-    invariant every name in names { scenes[..at].any(earlier => earlier.name == name) }
-
-    if names.has(scene.name) { return true }
-    names.add(scene.name)
-  }
-
-  false
-}
-
 pub fn Order.is_complete(self) -> Bool { @coverage.is_full() }
 
 // Moves an open order on to a later day, and stops counting the scenes that are too old by then.
@@ -259,9 +246,6 @@ pub fn Order.withdraw(edit self, name: Str) {
   @kept.retain(scene => scene.name != name)
   @coverage.retain(scene => scene.name != name)
 }
-
-// Two different scenes have this name.
-pub data Conflict { name: Text }
 
 // Takes in scenes, and completes the order on the first day that it can, past or present. Returns
 // a notice for each scene that it skipped, or that it kept though it was already too old to count.
@@ -355,66 +339,4 @@ fn Order.take_in(edit self, arrivals: [Scene]) {
     proof fewer_never_cover(before + arrivals, @kept, @coverage.region, @span)
     @advance(day)  // It may have been moved on past its newest scene.
   }
-}
-
-// An offered scene has the name of a different one, which is held or offered too.
-spec fn has_conflict(held: [Scene], offered: [Scene]) -> Bool {
-  any scene in offered {
-    (any other in held { other.name == scene.name and other != scene })
-      or any other in offered { other.name == scene.name and other != scene }
-  }
-}
-
-// Splits the offered scenes into the new ones and those that repeat a held or an earlier one.
-fn without_repeats(held: [Scene], offered: [Scene]) -> (List<Scene>, List<Notice>) {
-  proved require have_different_names(held)
-  claim fails == has_conflict(held, offered)
-  claim if succeeds { have_different_names(result.0) }
-  claim if succeeds {
-    every scene in result.0 {
-      every other in held { other.name != scene.name }
-    }
-  }
-
-  claim if succeeds {
-    every scene in result.0 { offered.has(scene) }
-  }
-
-  claim if succeeds {
-    every scene in offered { held.has(scene) or result.0.has(scene) }
-  }
-
-  var known = Map<Str, read Scene>(), arrivals = List<Scene>(), repeats = List<Notice>()
-  for at, scene in held {
-    invariant every name, seen in known { seen.name == name and held.has(seen) }
-    invariant every earlier in held[..at] {
-      known.get(earlier.name) is some(seen) and seen == earlier
-    }
-
-    known[scene.name] = scene
-  }
-
-  for at, scene in offered {
-    invariant every name, seen in known {
-      seen.name == name and (held.has(seen) or arrivals.has(seen))
-    }
-
-    invariant every other in held { known.get(other.name) is some(seen) and seen == other }
-    invariant every other in offered[..at] { known.get(other.name) is some(seen) and seen == other }
-    invariant every other in arrivals { offered[..at].has(other) }
-    invariant have_different_names(arrivals)
-    invariant every arrival in arrivals {
-      every other in held { other.name != arrival.name }
-    }
-
-    if known.get(scene.name) is some(namesake) {
-      if namesake != scene { fail Conflict { name: scene.name } }
-      repeats.push(Notice { name: scene.name, kind: :skipped_repeat })
-    } else {
-      known[scene.name] = scene
-      arrivals.push(scene)
-    }
-  }
-
-  (arrivals, repeats)
 }

@@ -1,3 +1,4 @@
+import ./repeats { Conflict }
 import ./samples { Picture, Shape, gaps, june, region, scene }
 
 fn fed(drawing: Str, scenes: [Scene], span: u32 = 30) -> Order {
