@@ -210,25 +210,3 @@ pub fn Order.resume(edit self) {
 pub spec fn differ_only_in_offer(a: Order, b: Order) -> Bool {
   a.span == b.span and a.today == b.today and a.kept == b.kept and identical(a.coverage, b.coverage)
 }
-
-// Closes a restored order with the delivery that was saved, so that a later release can't choose
-// another. Fails if those scenes couldn't have been offered.
-pub fn Order.restore_offer(edit self, chosen: [Scene]) {
-  proved require not @is_closed() and every scene in chosen { @kept.has(scene) }
-  claim succeeds
-    == (not @is_complete()
-      and any day: Date { is_offer(day, chosen, @kept, @coverage.region, @span) })
-  claim if succeeds { @offer is some(offer) and offer.delivery.scenes == chosen }
-  claim differ_only_in_offer(self, old self)
-
-  if @is_complete() { fail RestoreError.wrong_offer }
-  best = best_day(@kept, @coverage.region, @span) else fail RestoreError.wrong_offer
-  if not chosen.all(scene => is_fresh(scene, best.day, @span)) { fail RestoreError.wrong_offer }
-  restored = coverage_on(best.day, chosen, @coverage.region, @span)
-  prove restored.scenes == chosen
-  if restored.counts().outstanding != best.outstanding or not restored.needs_all() {
-    fail RestoreError.wrong_offer
-  }
-
-  @offer = Offer { day: best.day, delivery: restored }
-}

@@ -1,5 +1,5 @@
 // An order's life: scenes arrive and days pass, until those that are fresh on some day cover it.
-part closing, proofs/closing, proofs/order
+part closing, restoring, proofs/closing, proofs/order
 
 import time { Date, days_between }
 import ./completion {
@@ -15,7 +15,7 @@ import ./dates {
   is_oldest_first, newest_day,
 }
 import ./delivery
-import ./grid { Region, Scene, have_different_names }
+import ./grid { Region, Scene, SceneName, have_different_names }
 import ./notice { Notice, notices_for }
 import ./percent { Percent }
 import ./repeats { has_conflict, has_repeated_name, without_repeats }
@@ -114,60 +114,6 @@ pub fn Order.new(region: Region, span: u32) -> Order {
   claim not result.is_closed()
 
   Order { span, today: none, kept: [], coverage: Coverage.new(region), offer: none }
-}
-
-pub table RestoreError | message: Str {
-  empty_region         | "its region has no ordered cell"
-  bad_region           | "its region isn't a rectangle of # and ."
-  bad_mask             | "it holds a mask that isn't a rectangle of o, x and ."
-  repeated_name        | "it holds two scenes with the same name"
-  outside_span         | "it holds a scene from outside its time span"
-  redundant_scene      | "it's complete, but holds a scene that it doesn't need"
-  missed_completion    | "it's open, but holds scenes that would have completed it"
-  wrong_offer          | "it's closed, but its delivery doesn't match its best day"
-}
-
-// Rebuilds a saved order. Fails if no order could have been in this state.
-pub fn Order.restore(region: Region, span: u32, today: Date?, take scenes: List<Scene>) -> Order {
-  claim succeeds
-    == (region.has_ordered_cell()
-      and region.is_well_drawn()
-      and (every scene in old scenes { scene.is_well_drawn() })
-      and have_different_names(old scenes)
-      and (every scene in old scenes { has_reached(today, scene.taken) })
-      and is_settled(old scenes, region, today, span))
-  claim if succeeds {
-    result.span == span
-      and result.today == today
-      and result.coverage.region == region
-      and result.kept == old scenes
-      and not result.is_closed()
-  }
-
-  if not region.has_ordered_cell() { fail RestoreError.empty_region }
-  if not region.is_well_drawn() { fail RestoreError.bad_region }
-  if not scenes.all(scene => scene.is_well_drawn()) { fail RestoreError.bad_mask }
-  if has_repeated_name(scenes) { fail RestoreError.repeated_name }
-  if not scenes.all(scene => has_reached(today, scene.taken)) { fail RestoreError.outside_span }
-  restored = coverage_on(today, scenes, region, span)
-  has_aged = not scenes.all(scene => is_fresh(scene, today, span))
-  if restored.is_full() {
-    if has_aged { fail RestoreError.outside_span }
-    if not restored.needs_all() { fail RestoreError.redundant_scene }
-  } else if has_aged and ever_cover(scenes, region, span) {
-    fail RestoreError.missed_completion
-  }
-
-  Order { span, today, kept: scenes, coverage: restored, offer: none }
-}
-
-fn ever_cover(scenes: [Scene], region: Region, span: u32) -> Bool {
-  proved require region.has_ordered_cell()
-  claim result == not never_cover(scenes, region, span)
-
-  proof gaps_tell_the_covered_days(scenes, region, span)
-  proof no_gap_means_covered([], region)
-  best_day(scenes, region, span) is some(best) and best.outstanding == 0
 }
 
 pub fn Order.is_complete(self) -> Bool { @coverage.is_full() }

@@ -2,7 +2,7 @@
 import json { Json }
 import time { Date }
 import ./grid { Region, Scene, SceneName }
-import ./order { Order, RestoreError }
+import ./order { Order, scenes_named }
 
 data SavedOrder {
   span: u32,
@@ -33,32 +33,9 @@ pub fn decode(contents: [u8]) -> Order {
     fail Unreadable { reason: "{e}" }
   }
 
-  {
-    var restored = Order.restore(region, span, today, scenes)
-    if offered is some(names) { restored.restore_offer(scenes_named(names, restored.kept)) }
-    restored
-  } catch RestoreError(e) {
+  Order.restore(region, span, today, scenes, offered) catch e {
     fail Unreadable { reason: e.message }
   }
-}
-
-fn scenes_named(names: [SceneName], kept: [Scene]) -> List<Scene> {
-  claim succeeds == every name in names {
-    any scene in kept { scene.name == name }
-  }
-
-  claim if succeeds {
-    result.size == names.size
-      and every at, scene in result { kept.has(scene) and scene.name == names[at] }
-  }
-
-  var by_name = Map<Str, read Scene>(), found = List<Scene>()
-  for scene in kept { by_name[scene.name] = scene }
-  for name in names {
-    found.push(by_name.get(name) else fail RestoreError.wrong_offer)
-  }
-
-  found
 }
 
 // An order that's saved and loaded is the same order.
