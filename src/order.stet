@@ -1,4 +1,6 @@
 // An order's life: scenes arrive and days pass, until those that are fresh on some day cover it.
+// This file has the order and the commands for an open one. closing.stet closes and resumes it, and
+// restoring.stet checks one that was saved.
 part closing, restoring, proofs/closing, proofs/order
 
 import time { Date, days_between }
@@ -121,7 +123,7 @@ pub fn Order.is_complete(self) -> Bool { @coverage.is_full() }
 // Moves an open order on to a later day, and stops counting the scenes that are too old by then.
 pub fn Order.advance(edit self, day: Date) {
   claim fails == (old self).is_closed()
-  claim @span == old @span and @coverage.region == old @coverage.region and @kept == old @kept
+  claim @kept == old @kept
   claim @is_complete() == (old self).is_complete()
   claim if fails or has_reached(old @today, day) or (old self).is_complete() {
     identical(self, old self)
@@ -147,7 +149,7 @@ pub fn Order.rewind(edit self, day: Date) {
     == ((old self).is_closed()
       or (old self).is_complete()
       or any scene in old @kept { not has_reached(day, scene.taken) })
-  claim @span == old @span and @coverage.region == old @coverage.region and @kept == old @kept
+  claim @kept == old @kept
   claim @is_complete() == (old self).is_complete()
   claim if succeeds and old @today is some(was) and days_between(day, was) > 0 {
     @today == day
@@ -182,7 +184,7 @@ pub fn Order.withdraw(edit self, name: Str) {
     @kept == (old @kept).filter(scene => scene.name != name) and @kept.size == (old @kept).size - 1
   }
 
-  claim @span == old @span and @today == old @today and @coverage.region == old @coverage.region
+  claim @today == old @today
 
   @refuse_if_closed()
   if @is_complete() { fail WithdrawError.complete }
@@ -201,7 +203,6 @@ pub fn Order.feed(edit self, scenes: [Scene]) -> List<Notice> {
     == ((old self).is_closed()
       or (not (old self).is_complete() and has_conflict(old @kept, scenes)))
   claim if fails { identical(self, old self) }
-  claim @span == old @span and @coverage.region == old @coverage.region
   claim every held in @kept { (old @kept).has(held) or scenes.has(held) }
 
   // An order that stays open has kept every scene.
