@@ -114,7 +114,7 @@ pub proof fn closed_order_offers_the_most(order: Order, chosen: [Scene]) {
 
 // The delivery shows just the cells that are covered on the best day, and not merely as many.
 pub proof fn offer_loses_no_cell(order: Order, offer: Offer) {
-  require order.offer is some(held) and identical(held, offer)
+  require order.offer is some(its_offer) and identical(its_offer, offer)
 
   spec fresh = fresh_on(offer.day, order.kept, order.span)
   claim show_all_of(offer.delivery.scenes, fresh, order.coverage.region)

@@ -14,7 +14,7 @@ test "a cell stays covered while another scene shows it" {
   coverage.add(scene("b", 1, "ox"))
   expect coverage.is_full()
 
-  coverage.retain(held => held.name != "a")
+  coverage.retain(shot => shot.name != "a")
   expect coverage.states()[0] == [:covered, :outstanding]
 }
 
@@ -28,7 +28,7 @@ test "agrees with plain sets of cells" (shape: Shape, pictures: List<Picture>, d
   area = region(shape.drawing)
   var coverage = Coverage.new(area)
   for shot in scenes_of(pictures) { coverage.add(shot) }
-  coverage.retain(held => held.left != dropped)
+  coverage.retain(shot => shot.left != dropped)
 
   missing = gaps(area, scenes_of(pictures).filter(shot => shot.left != dropped))
   ordered = marked(area.rows, '#')

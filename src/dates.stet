@@ -22,16 +22,16 @@ pub spec fn fresh_on(today: Date?, scenes: [Scene], span: u32) -> [Scene] {
 pub fn coverage_on(today: Date?, scenes: [Scene], region: Region, span: u32) -> Coverage {
   claim result.region == region and result.scenes == fresh_on(today, scenes, span)
 
-  var counted = Coverage.new(region)
+  var coverage = Coverage.new(region)
   for scene in scenes {
-    if is_fresh(scene, today, span) { counted.add(scene) }
+    if is_fresh(scene, today, span) { coverage.add(scene) }
   }
 
-  counted
+  coverage
 }
 
-pub fn drop_too_old(edit held: Coverage, day: Date, span: u32) {
-  held.retain(scene => days_between(scene.taken, day) <= span)
+pub fn drop_too_old(edit coverage: Coverage, day: Date, span: u32) {
+  coverage.retain(scene => days_between(scene.taken, day) <= span)
 }
 
 pub spec fn is_oldest_first(scenes: [Scene]) -> Bool {

@@ -5,16 +5,18 @@ import ./gaps { Gaps, Patch, cell_count }
 import ./grid { have_different_names }
 
 // Leaves only the scenes to deliver.
-pub fn narrow(edit held: Coverage) {
-  claim held.region == old held.region
-  claim every scene in held.scenes { (old held.scenes).has(scene) }
-  claim show_all_of(held.scenes, old held.scenes, held.region)
-  claim if covers(old held.scenes, held.region) { covers(held.scenes, held.region) }
-  claim if have_different_names(old held.scenes) { have_different_names(held.scenes) }
-  claim are_all_needed(held.scenes, held.region)
+pub fn narrow(edit coverage: Coverage) {
+  claim coverage.region == old coverage.region
+  claim every scene in coverage.scenes { (old coverage.scenes).has(scene) }
+  claim show_all_of(coverage.scenes, old coverage.scenes, coverage.region)
+  claim if covers(old coverage.scenes, coverage.region) { covers(coverage.scenes, coverage.region) }
+  claim if have_different_names(old coverage.scenes) { have_different_names(coverage.scenes) }
+  claim are_all_needed(coverage.scenes, coverage.region)
 
-  ranks = greedy_ranks(held)
-  held.drop_redundant(scene => ranks.get(scene.name) else ranks.size)  // Unpicked ones rank last.
+  ranks = greedy_ranks(coverage)
+
+  // Unpicked ones rank last.
+  coverage.drop_redundant(scene => ranks.get(scene.name) else ranks.size)
 }
 
 // `patches` are the gaps that the scene showed when it was last weighed, and `gain` counts them.
@@ -26,9 +28,9 @@ fn is_better(a: Candidate, b: Candidate) -> Bool {
 }
 
 // Keeps picking the scene that covers the most of what's left, and numbers the picks by name.
-fn greedy_ranks(held: Coverage) -> Map<Text, Int> {
-  var uncovered = Gaps.new(held.region), ranks = Map<Text, Int>(), queue = Heap<Candidate>()
-  for index, scene in held.scenes {
+fn greedy_ranks(coverage: Coverage) -> Map<Text, Int> {
+  var uncovered = Gaps.new(coverage.region), ranks = Map<Text, Int>(), queue = Heap<Candidate>()
+  for index, scene in coverage.scenes {
     patches = uncovered.clear_in(scene)
     gain = cell_count(patches)
     queue.push(Candidate { patches, gain, day: scene.taken.day_number(), index }, is_better)
@@ -44,7 +46,7 @@ fn greedy_ranks(held: Coverage) -> Map<Text, Int> {
       candidate.gain = gain
       queue.push(candidate, is_better)
     } else {
-      ranks[held.scenes[candidate.index].name] = ranks.size
+      ranks[coverage.scenes[candidate.index].name] = ranks.size
       uncovered.cover(candidate.patches)
     }
   }

@@ -3,10 +3,10 @@ import ./grid { Region, Scene }
 import ./samples { Picture, Shape, gaps, marked, region, scene, scenes_of }
 
 fn narrowed(drawing: Str, scenes: [Scene]) -> List<Scene> {
-  var held = Coverage.new(region(drawing))
-  for shot in scenes { held.add(shot) }
-  narrow(edit held)
-  held.scenes
+  var coverage = Coverage.new(region(drawing))
+  for shot in scenes { coverage.add(shot) }
+  narrow(edit coverage)
+  coverage.scenes
 }
 
 fn names(scenes: [Scene]) -> Text { scenes.map(shot => shot.name).sorted().join(" ") }
@@ -99,12 +99,12 @@ test "the delivery is the one that's found by weighing every scene for each pick
     scenes.push(scene("s{number}", 1 + rng.below(2), mask, i32(left), i32(top)))
   }
 
-  var held = Coverage.new(region(drawing))
-  for shot in scenes { held.add(shot) }
-  picks = plain_picks(held.region, scenes)
+  var coverage = Coverage.new(region(drawing))
+  for shot in scenes { coverage.add(shot) }
+  picks = plain_picks(coverage.region, scenes)
   var ranks = Map<Text, Int>()
   for rank, pick in picks { ranks[pick.name] = rank }
-  expect greedy_ranks(held) == ranks
-  narrow(edit held)
-  expect names(held.scenes) == names(plain_delivery(held.region, picks))
+  expect greedy_ranks(coverage) == ranks
+  narrow(edit coverage)
+  expect names(coverage.scenes) == names(plain_delivery(coverage.region, picks))
 }

@@ -615,7 +615,7 @@ table Concurrent | arguments: Str {
   advance        | "advance o 2020-07-02"
   rewind         | "rewind o 2020-06-01"
   withdraw       | "withdraw o w"
-  withdraw_held  | "withdraw o c"
+  withdraw_kept  | "withdraw o c"
   read           | "status o"
 }
 
@@ -655,7 +655,7 @@ test "whatever fails, the order is the old one or the new one" with scenarios {
   with_order(() => check_all_or_nothing(command))
 }
 
-test "whatever fails, a scene is withdrawn or still held" with scenarios {
+test "whatever fails, a scene is withdrawn or still kept" with scenarios {
   with_order(() => {
     _ = output("add o west east")
     check_all_or_nothing("withdraw o w")
@@ -679,7 +679,7 @@ type Step = add(Passes) | add_again | advance(Day) | rewind(Day) | withdraw(Name
 type Steps = List<Step> where it.size <= 8
 
 // An order with a span of two days, as README.md and NOTES.md describe it. Its day starts at 0.
-type Model { area: Region, today: Int = 0, held: List<Pass> = [] }
+type Model { area: Region, today: Int = 0, kept: List<Pass> = [] }
 
 fn Pass.scene(self) -> Scene { @picture.scene(@name.name, @day) }
 
@@ -688,7 +688,7 @@ fn Pass.text(self) -> Text {
   "scene {shot.name} {shot.taken} {shot.left} {shot.top}\n{shot.mask.join("\n")}\n"
 }
 
-fn Model.fresh(self) -> List<Pass> { @held.filter(pass => 0 <= @today - pass.day <= 2) }
+fn Model.fresh(self) -> List<Pass> { @kept.filter(pass => 0 <= @today - pass.day <= 2) }
 
 fn Model.gaps(self) -> Set<(Int, Int)> { gaps(@area, @fresh().map(pass => pass.scene())) }
 
@@ -704,7 +704,7 @@ fn Model.add(edit self, passes: [Pass]) -> List<Text>? {
   if passes.is_empty() { return none }
   var lines = List<Text>(), arrivals = List<Pass>()
   for pass in passes {
-    if (@held + arrivals).first_where(other => other.name == pass.name) is some(namesake) {
+    if (@kept + arrivals).first_where(other => other.name == pass.name) is some(namesake) {
       if namesake.scene() != pass.scene() { return none }
       lines.push("Skipped {pass.name}: it was added before")
     } else {
@@ -713,7 +713,7 @@ fn Model.add(edit self, passes: [Pass]) -> List<Text>? {
   }
 
   start = @today
-  @held.extend(arrivals)
+  @kept.extend(arrivals)
   @walk_to(arrivals.map(pass => Int(pass.day)).max() else 0)
   for pass in arrivals.sorted_by(pass => pass.day) {
     if pass.day > @today {
@@ -741,8 +741,8 @@ fn changed_cells(gaps_before: Set<(Int, Int)>, gaps_after: Set<(Int, Int)>) -> T
 fn take_step(edit model: Model, step: Step) {
   before = model.gaps()
   passes: List<Pass> = match step {
-    :add(offered) => offered
-    :add_again => model.held
+    :add(fed) => fed
+    :add_again => model.kept
     :advance(_) | :rewind(_) | :withdraw(_) => []
   }
 
@@ -753,14 +753,14 @@ fn take_step(edit model: Model, step: Step) {
       ("advance p {june(day)}", some([]))
     }
     :rewind(day) => {
-      is_allowed = model.held.all(pass => pass.day <= day)
+      is_allowed = model.kept.all(pass => pass.day <= day)
       if is_allowed { model.today = min(model.today, day) }
       ("rewind p {june(day)}", if is_allowed { some([]) } else { none })
     }
     :withdraw(name) => {
-      is_held = model.held.any(pass => pass.name == name)
-      model.held.retain(pass => pass.name != name)
-      ("withdraw p {name}", if is_held { some([]) } else { none })
+      is_kept = model.kept.any(pass => pass.name == name)
+      model.kept.retain(pass => pass.name != name)
+      ("withdraw p {name}", if is_kept { some([]) } else { none })
     }
   }
 
@@ -794,7 +794,7 @@ test "what the commands print agrees with a model" (shape: Shape, steps: Steps) 
       lines = output("deliver p").lines().map(line => copy line)
       delivered = model.fresh().filter(pass => lines.has("{june(pass.day)},{pass.name}"))
       expect lines.size == 1 + delivered.size
-        and Model { ..model, held: delivered }.gaps().is_empty()
+        and Model { ..model, kept: delivered }.gaps().is_empty()
       scenes = delivered.size.with_noun("scene", "scenes")
       expect output("status p") == "{day}: complete, {cells} covered by {scenes}\n"
       break
@@ -845,9 +845,9 @@ fn close_and_resume(model: Model) {
   listed = output("deliver p")
   delivered = best.fresh().filter(pass => listed.contains("\n{june(pass.day)},{pass.name}\n"))
   expect listed.lines().size == 1 + delivered.size
-  expect Model { ..best, held: delivered }.gaps() == best.gaps()
+  expect Model { ..best, kept: delivered }.gaps() == best.gaps()
   for spare in delivered {
-    expect Model { ..best, held: delivered.filter(pass => pass != spare) }.gaps() != best.gaps()
+    expect Model { ..best, kept: delivered.filter(pass => pass != spare) }.gaps() != best.gaps()
   }
 
   (ordered, left) = (marked(model.area.rows, '#').size, best.gaps().size)

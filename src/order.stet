@@ -170,7 +170,7 @@ pub fn Order.rewind(edit self, day: Date) {
 
 pub table WithdrawError | message: Str {
   complete              | "the order is complete"
-  not_held              | "the order holds no such scene"
+  not_kept              | "the order holds no such scene"
 }
 
 // Takes back a scene that was added by mistake, or whose cloud mask was wrong.
@@ -188,9 +188,9 @@ pub fn Order.withdraw(edit self, name: Str) {
 
   @refuse_if_closed()
   if @is_complete() { fail WithdrawError.complete }
-  if not @kept.any(scene => scene.name == name) { fail WithdrawError.not_held }
+  if not @kept.any(scene => scene.name == name) { fail WithdrawError.not_kept }
   proof without_name(name, @today, @kept, @coverage.region, @span)
-  proof name_is_held_once(name, @kept)
+  proof name_is_kept_once(name, @kept)
   @kept.retain(scene => scene.name != name)
   @coverage.retain(scene => scene.name != name)
 }
@@ -203,7 +203,7 @@ pub fn Order.feed(edit self, scenes: [Scene]) -> List<Notice> {
     == ((old self).is_closed()
       or (not (old self).is_complete() and has_conflict(old @kept, scenes)))
   claim if fails { identical(self, old self) }
-  claim every held in @kept { (old @kept).has(held) or scenes.has(held) }
+  claim every scene in @kept { (old @kept).has(scene) or scenes.has(scene) }
 
   // An order that stays open has kept every scene.
   claim if succeeds and not @is_complete() {
@@ -251,7 +251,7 @@ fn Order.take_in(edit self, arrivals: [Scene]) {
   proved require every scene in arrivals { scene.is_well_drawn() }
   proved require is_oldest_first(arrivals)
   claim succeeds
-  claim every held in @kept { (old @kept + arrivals).has(held) }
+  claim every scene in @kept { (old @kept + arrivals).has(scene) }
   claim @is_complete() or every scene in old @kept + arrivals { @kept.has(scene) }
   claim @today == old @today
     or (any scene in arrivals { @today == scene.taken })

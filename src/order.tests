@@ -7,7 +7,7 @@ fn fed(drawing: Str, scenes: [Scene], span: u32 = 30) -> Order {
   order
 }
 
-fn Order.names(self) -> Text { @coverage.scenes.map(held => held.name).sorted().join(" ") }
+fn Order.names(self) -> Text { @coverage.scenes.map(shot => shot.name).sorted().join(" ") }
 
 test "pictures thirty days apart fit together, and thirty-one don't" {
   expect fed("##", [scene("a", 1, "ox"), scene("b", 31, "xo")]).is_complete()
@@ -179,7 +179,7 @@ test "agrees with a model that keeps all history" (
     expect order.is_complete() == model.is_done()
     expect (order.today else june(0)) == june(model.today)
     expect gaps(model.area, order.coverage.scenes) == gaps(model.area, model.recent())
-    expect order.coverage.scenes.all(held => model.recent().has(held))
+    expect order.coverage.scenes.all(shot => model.recent().has(shot))
     if not model.is_done() {
       expect order.kept.sorted_by(shot => shot.name)
         == model.history.map(((_, shot)) => shot).sorted_by(shot => shot.name)
@@ -294,5 +294,5 @@ test "the offer prefers wide scenes and then newer ones, of those that are fresh
   ])
   offer = order.best_offer() else panic("it has covered cells")
   expect offer.day == june(4) and "{offer.share()}" == "80.00"
-  expect offer.delivery.scenes.map(held => held.name).sorted().join(" ") == "last newer"
+  expect offer.delivery.scenes.map(shot => shot.name).sorted().join(" ") == "last newer"
 }

@@ -9,7 +9,7 @@ data SavedOrder {
   today: Date?,
   region: Region,
   scenes: List<Scene>,
-  offered: List<SceneName>?,  // the names in a closed order's delivery
+  offered: List<SceneName>?,  // the names of the scenes in a closed order's offer
 }
 
 SavedOrder is Json { is_saved = true }

@@ -45,15 +45,14 @@ proof fn cannot_complete_before(
   next: Date,
   today: Date?,
   scenes: [Scene],
-  counted: [Scene],
+  fresh: [Scene],
   region: Region,
   span: u32,
 ) {
-  require do_not_cover_before(today, scenes, region, span), not covers(counted, region)
+  require do_not_cover_before(today, scenes, region, span), not covers(fresh, region)
   require every scene in scenes {
     not has_passed(next, scene.taken)
-      or (has_reached(today, scene.taken)
-        and if is_fresh(scene, today, span) { counted.has(scene) })
+      or (has_reached(today, scene.taken) and if is_fresh(scene, today, span) { fresh.has(scene) })
   }
 
   claim do_not_cover_before(next, scenes, region, span)
@@ -63,7 +62,7 @@ proof fn cannot_complete_before(
       not covers(fresh_on(day, scenes, span), region)
     }
   } by {
-    day_has_a_gap(day, scenes, counted, region, span)
+    day_has_a_gap(day, scenes, fresh, region, span)
   }
 }
 

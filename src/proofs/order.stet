@@ -35,7 +35,7 @@ proof fn without_name(name: Str, today: Date?, kept: [Scene], region: Region, sp
   )
 }
 
-proof fn name_is_held_once(name: Str, kept: [Scene]) {
+proof fn name_is_kept_once(name: Str, kept: [Scene]) {
   require have_different_names(kept), kept.any(scene => scene.name == name)
   claim kept.filter(scene => scene.name != name).size == kept.size - 1
 }
