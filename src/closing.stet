@@ -127,7 +127,7 @@ pub fn Order.best_offer(self) -> Offer? {
   claim (result is none) == show_nothing(@kept, @coverage.region, @span)
   claim if result is some(offer) {
     offer.delivery.region == @coverage.region
-      and has_reached(@today, offer.day)
+      and is_on_or_after(@today, offer.day)
       and is_offer(offer.day, offer.delivery.scenes, @kept, @coverage.region, @span)
   }
 

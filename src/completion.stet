@@ -3,7 +3,7 @@ part proofs/completion
 
 import time { Date, days_between }
 import ./coverage { Coverage, covers }
-import ./dates { drop_too_old, fresh_on, fresh_ones_age, has_passed, has_reached, is_fresh }
+import ./dates { drop_too_old, fresh_on, fresh_ones_age, is_after, is_fresh, is_on_or_after }
 import ./grid { Region, Scene, have_different_names }
 
 pub spec fn never_cover(scenes: [Scene], region: Region, span: u32) -> Bool {
@@ -28,10 +28,10 @@ pub fn count_until_covered(
   span: u32,
 ) -> Date? {
   proved require from <= scenes.size and coverage.scenes == fresh_on(start, scenes[..from], span)
-  proved require every scene in scenes[..from] { has_reached(start, scene.taken) }
+  proved require every scene in scenes[..from] { is_on_or_after(start, scene.taken) }
   proved require every j in from..scenes.size {
-    not has_passed(start, scenes[j].taken)
-      and every i in from..j { has_reached(scenes[j].taken, scenes[i].taken) }
+    not is_after(start, scenes[j].taken)
+      and every i in from..j { is_on_or_after(scenes[j].taken, scenes[i].taken) }
   }
 
   proved require do_not_cover_before(start, scenes, coverage.region, span)
@@ -43,20 +43,20 @@ pub fn count_until_covered(
   claim if have_different_names(scenes) { have_different_names(coverage.scenes) }
   claim covers(coverage.scenes, coverage.region) == not never_cover(scenes, coverage.region, span)
   claim if not covers(coverage.scenes, coverage.region) {
-    every scene in scenes { has_reached(result, scene.taken) }
+    every scene in scenes { is_on_or_after(result, scene.taken) }
   }
 
   var today = start
   for at in from..scenes.size {
     invariant coverage.scenes == fresh_on(today, scenes[..at], span)
-    invariant every scene in scenes[..at] { has_reached(today, scene.taken) }
-    invariant every j in at..scenes.size { not has_passed(today, scenes[j].taken) }
+    invariant every scene in scenes[..at] { is_on_or_after(today, scene.taken) }
+    invariant every j in at..scenes.size { not is_after(today, scenes[j].taken) }
 
     // The day only moves on from one that left a gap, and only as far as the next scene.
     invariant do_not_cover_before(today, scenes, coverage.region, span)
 
     scene = scenes[at]
-    if not has_reached(today, scene.taken) {
+    if not is_on_or_after(today, scene.taken) {
       if coverage.is_full() { return today }
       proof cannot_complete_before(
         scene.taken, today, scenes, coverage.scenes, coverage.region, span,

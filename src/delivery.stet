@@ -16,6 +16,8 @@ pub fn narrow(edit coverage: Coverage) {
   ranks = greedy_ranks(coverage)
 
   // Unpicked ones rank last.
+
+  // Unpicked scenes rank last.
   coverage.drop_redundant(scene => ranks.get(scene.name) else ranks.size)
 }
 

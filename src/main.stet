@@ -89,7 +89,7 @@ spec fn may_become(was: Order, now: Order) -> Bool {
 }
 
 spec fn is_no_earlier(was: Order, now: Order) -> Bool {
-  if was.today is some(day) { dates.has_reached(now.today, day) }
+  if was.today is some(day) { dates.is_on_or_after(now.today, day) }
 }
 
 fn load(file: cli.File) -> Order { decode(file, io.read(file.path())) }

@@ -13,8 +13,8 @@ import ./coverage {
   no_gap_means_covered, show_all_of,
 }
 import ./dates {
-  coverage_on, drop_too_old, fresh_on, fresh_ones_age, has_passed, has_reached, is_fresh,
-  is_oldest_first, newest_day,
+  coverage_on, drop_too_old, fresh_on, fresh_ones_age, is_after, is_fresh, is_oldest_first,
+  is_on_or_after, newest_day,
 }
 import ./delivery
 import ./grid { Region, Scene, SceneName, have_different_names }
@@ -34,7 +34,9 @@ pub type Order {
   pub readonly offer: Offer?,
 }
   claim @coverage.region.is_well_drawn() and @coverage.region.has_ordered_cell()
-  claim every scene in @kept { scene.is_well_drawn() and has_reached(@today, scene.taken) }
+  claim every scene in @kept {
+    scene.is_well_drawn() and is_on_or_after(@today, scene.taken)
+  }
   claim have_different_names(@kept)
   claim @coverage.scenes == fresh_on(@today, @kept, @span)
   claim is_settled(@kept, @coverage.region, @today, @span)
@@ -45,7 +47,7 @@ pub type Order {
   claim if @offer is some(offer) {
     not @coverage.is_full()
       and offer.delivery.region == @coverage.region
-      and has_reached(@today, offer.day)
+      and is_on_or_after(@today, offer.day)
       and is_offer(offer.day, offer.delivery.scenes, @kept, @coverage.region, @span)
   }
 
@@ -70,7 +72,7 @@ pub type Order {
 
   // Only rewinding or completion moves the day back.
   claim every method except [rewind] {
-    if old @today is some(day) { @is_complete() or has_reached(@today, day) }
+    if old @today is some(day) { @is_complete() or is_on_or_after(@today, day) }
   }
 
 // Either the scenes are a delivery for today, or there's no day on which they cover the region.
@@ -125,7 +127,7 @@ pub fn Order.advance(edit self, day: Date) {
   claim fails == (old self).is_closed()
   claim @kept == old @kept
   claim @is_complete() == (old self).is_complete()
-  claim if fails or has_reached(old @today, day) or (old self).is_complete() {
+  claim if fails or is_on_or_after(old @today, day) or (old self).is_complete() {
     identical(self, old self)
   } else {
     @today == day
@@ -134,7 +136,7 @@ pub fn Order.advance(edit self, day: Date) {
   }
 
   @refuse_if_closed()
-  if has_reached(@today, day) or @is_complete() { return }
+  if is_on_or_after(@today, day) or @is_complete() { return }
   proof fresh_ones_age(@today, day, @kept, @span)
   drop_too_old(edit @coverage, day, @span)
   @today = day
@@ -148,7 +150,7 @@ pub fn Order.rewind(edit self, day: Date) {
   claim fails
     == ((old self).is_closed()
       or (old self).is_complete()
-      or any scene in old @kept { not has_reached(day, scene.taken) })
+      or any scene in old @kept { not is_on_or_after(day, scene.taken) })
   claim @kept == old @kept
   claim @is_complete() == (old self).is_complete()
   claim if succeeds and old @today is some(was) and days_between(day, was) > 0 {
@@ -159,8 +161,8 @@ pub fn Order.rewind(edit self, day: Date) {
 
   @refuse_if_closed()
   if @is_complete() { fail RewindError.complete }
-  if not has_passed(@today, day) { return }
-  if @kept.max_by(scene => scene.taken) is some(newest) and not has_reached(day, newest.taken) {
+  if not is_after(@today, day) { return }
+  if @kept.max_by(scene => scene.taken) is some(newest) and not is_on_or_after(day, newest.taken) {
     fail RewindError.later_scene(newest)
   }
 
@@ -235,12 +237,12 @@ pub fn Order.feed(edit self, scenes: [Scene]) -> List<Notice> {
     @span,
   )
   if @is_complete() {
-    later = arrivals.filter(scene => not has_reached(@today, scene.taken))
+    later = arrivals.filter(scene => not is_on_or_after(@today, scene.taken))
     return repeats + notices_for(later, :skipped_after_completion)
   }
 
   aged =
-    arrivals.filter(scene => has_passed(start, scene.taken) and not is_fresh(scene, start, @span))
+    arrivals.filter(scene => is_after(start, scene.taken) and not is_fresh(scene, start, @span))
   repeats + notices_for(aged, :kept_too_old)
 }
 
@@ -262,7 +264,7 @@ fn Order.take_in(edit self, arrivals: [Scene]) {
   from = @kept.size
   spec before = @kept
   @kept.extend(arrivals)
-  if arrivals.any(scene => has_passed(start, scene.taken)) {
+  if arrivals.any(scene => is_after(start, scene.taken)) {
     // A late scene may complete the order on a past day, so go through its days again.
     @kept.sort_by(scene => scene.taken)
     @coverage = Coverage.new(copy @coverage.region)

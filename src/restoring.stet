@@ -33,7 +33,7 @@ fn restore_unclosed(region: Region, span: u32, today: Date?, take scenes: List<S
       and region.is_well_drawn()
       and (every scene in old scenes { scene.is_well_drawn() })
       and have_different_names(old scenes)
-      and (every scene in old scenes { has_reached(today, scene.taken) })
+      and (every scene in old scenes { is_on_or_after(today, scene.taken) })
       and is_settled(old scenes, region, today, span))
   claim if succeeds {
     result.span == span
@@ -47,7 +47,7 @@ fn restore_unclosed(region: Region, span: u32, today: Date?, take scenes: List<S
   if not region.is_well_drawn() { fail RestoreError.bad_region }
   if not scenes.all(scene => scene.is_well_drawn()) { fail RestoreError.bad_mask }
   if has_repeated_name(scenes) { fail RestoreError.repeated_name }
-  if not scenes.all(scene => has_reached(today, scene.taken)) { fail RestoreError.outside_span }
+  if not scenes.all(scene => is_on_or_after(today, scene.taken)) { fail RestoreError.outside_span }
   restored = coverage_on(today, scenes, region, span)
   has_aged = not scenes.all(scene => is_fresh(scene, today, span))
   if restored.is_full() {

@@ -3,7 +3,7 @@ part of order
 // No day leaves fewer gaps than this, and those before `best` leave more.
 spec fn is_unbeaten(fewest: Int, best: Date?, scenes: [Scene], region: Region, span: u32) -> Bool {
   every day: Date {
-    gaps_on(day, scenes, region, span) >= fewest + Int(has_passed(best, day))
+    gaps_on(day, scenes, region, span) >= fewest + Int(is_after(best, day))
   }
 }
 
@@ -24,7 +24,7 @@ proof fn one_more_scene(
 ) {
   require 0 <= start <= at < scenes.size
   require every i in 0..start { days_between(scenes[i].taken, scenes[at].taken) > span }
-  require not has_passed(best, scenes[at].taken)
+  require not is_after(best, scenes[at].taken)
   require is_unbeaten(fewest, best, scenes[..at], region, span)
 
   spec left = gaps_left(scenes[start..at + 1], region)
@@ -36,16 +36,14 @@ proof fn one_more_scene(
 
   // The new scene isn't fresh on an earlier day.
   prove every day: Date {
-    if has_passed(scenes[at].taken, day) {
+    if is_after(scenes[at].taken, day) {
       gaps_on(day, scenes[..at + 1], region, span) >= gaps_on(day, scenes[..at], region, span)
     }
   }
 
   // From its day on, every fresh scene is in the window.
   prove every day: Date {
-    if not has_passed(scenes[at].taken, day) {
-      gaps_on(day, scenes[..at + 1], region, span) >= left
-    }
+    if not is_after(scenes[at].taken, day) { gaps_on(day, scenes[..at + 1], region, span) >= left }
   } by {
     fewer_leave_more_gaps(fresh_on(day, scenes[..at + 1], span), scenes[start..at + 1], region)
   }

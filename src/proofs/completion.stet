@@ -30,11 +30,11 @@ pub proof fn fewer_never_cover(fewer: [Scene], more: [Scene], region: Region, sp
 proof fn no_later_day_covers(today: Date?, scenes: [Scene], region: Region, span: u32) {
   require do_not_cover_before(today, scenes, region, span)
   require not covers(fresh_on(today, scenes, span), region)
-  require every scene in scenes { has_reached(today, scene.taken) }
+  require every scene in scenes { is_on_or_after(today, scene.taken) }
   claim never_cover(scenes, region, span)
 
   prove every day: Date {
-    if not has_passed(today, day) { not covers(fresh_on(day, scenes, span), region) }
+    if not is_after(today, day) { not covers(fresh_on(day, scenes, span), region) }
   } by {
     day_has_a_gap(day, scenes, fresh_on(today, scenes, span), region, span)
   }
@@ -51,14 +51,15 @@ proof fn cannot_complete_before(
 ) {
   require do_not_cover_before(today, scenes, region, span), not covers(fresh, region)
   require every scene in scenes {
-    not has_passed(next, scene.taken)
-      or (has_reached(today, scene.taken) and if is_fresh(scene, today, span) { fresh.has(scene) })
+    not is_after(next, scene.taken)
+      or (is_on_or_after(today, scene.taken)
+        and if is_fresh(scene, today, span) { fresh.has(scene) })
   }
 
   claim do_not_cover_before(next, scenes, region, span)
 
   prove every day: Date {
-    if has_passed(next, day) and not has_passed(today, day) {
+    if is_after(next, day) and not is_after(today, day) {
       not covers(fresh_on(day, scenes, span), region)
     }
   } by {
@@ -75,7 +76,7 @@ pub proof fn past_is_unchanged(
   span: u32,
 ) {
   require never_cover(kept, region, span)
-  require every scene in arrivals { not has_passed(today, scene.taken) }
+  require every scene in arrivals { not is_after(today, scene.taken) }
   claim do_not_cover_before(today, kept + arrivals, region, span)
 }
 
@@ -90,7 +91,7 @@ pub proof fn fewer_do_not_cover_before(
   claim do_not_cover_before(today, fewer, region, span)
 
   prove every day: Date {
-    if has_passed(today, day) { not covers(fresh_on(day, fewer, span), region) }
+    if is_after(today, day) { not covers(fresh_on(day, fewer, span), region) }
   } by {
     day_has_a_gap(day, fewer, fresh_on(day, more, span), region, span)
   }
