@@ -155,14 +155,9 @@ pub fn Order.shown(self) -> read Coverage {
   if @offer is some(offer) { offer.delivery } else { @coverage }
 }
 
-pub data Closed {}
-
 pub fn Order.refuse_if_closed(self) {
-  if @is_closed() { fail Closed {} }
+  if @is_closed() { fail Reason.closed }
 }
-
-// `too_little` holds the best day's share.
-pub type CloseError = complete | already_closed | nothing_covered | too_little(Percent)
 
 pub fn Order.close(edit self, at_least: Percent) {
   claim fails
@@ -177,12 +172,12 @@ pub fn Order.close(edit self, at_least: Percent) {
 
   claim differ_only_in_offer(self, old self)
 
-  if @is_complete() { fail CloseError.complete }
-  if @is_closed() { fail CloseError.already_closed }
-  offer = @best_offer() else fail CloseError.nothing_covered
+  if @is_complete() { fail Reason.complete }
+  if @is_closed() { fail Reason.already_closed }
+  offer = @best_offer() else fail Reason.nothing_covered
   share = offer.share()
   proof best_share_is_the_limit(at_least, offer.day, @kept, @coverage.region, @span)
-  if share.hundredths < at_least.hundredths { fail CloseError.too_little(share) }
+  if share.hundredths < at_least.hundredths { fail Reason.too_little(share, at_least) }
   @offer = offer
 }
 
@@ -197,13 +192,11 @@ spec fn never_reach(share: Percent, scenes: [Scene], region: Region, span: u32) 
   every day: Date { not reaches(share, fresh_on(day, scenes, span), region) }
 }
 
-pub data NotClosed {}
-
 pub fn Order.resume(edit self) {
   claim succeeds == (old self).is_closed()
   claim not @is_closed() and differ_only_in_offer(self, old self)
 
-  if not @is_closed() { fail NotClosed {} }
+  if not @is_closed() { fail Reason.not_closed }
   @offer = none
 }
 

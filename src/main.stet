@@ -6,10 +6,10 @@ import time { Date }
 import ./dates
 import ./grid { Scene }
 import ./notice { Notice }
-import ./order { CloseError, Closed, NotClosed, Order, RewindError, WithdrawError }
+import ./order { Order }
 import ./parse
 import ./percent { Percent }
-import ./repeats { Conflict }
+import ./refusal { Reason, Refused }
 import ./report
 import ./saved
 import ./strips { Height, Width }
@@ -51,13 +51,8 @@ New is cli.Cli
 Close is cli.Cli { at_least as "--at-least PERCENT" }
 Strips is cli.Cli { on as "--on DATE" }
 
-// A command that can't be done, and the reason to give the user. It has changed nothing.
-data Refused { message: Text }
-
-const closed_message = "the order is closed (resume opens it again)"
-
 // An order's file is only ever written by these two.
-claim never uses files except [files.read, create, change]
+claim never uses files except [files.read, create, change_with_notices]
 
 fn create(file: cli.File, created: Order) {
   claim never uses files except [io.save_new]  // It can't replace an order that's there.
@@ -65,8 +60,13 @@ fn create(file: cli.File, created: Order) {
   io.save_new(file.path(), saved.encode(created))
 }
 
-// Applies `step` while other runs wait, saves the result, and describes it.
-fn change<E>(file: cli.File, step: pure fn(edit Order) -> List<Notice> fails E) -> Text {
+// Applies `step` while other runs wait, saves the result, and describes it. If the order
+// refuses, the message says that it can't do what `attempt` names.
+fn change_with_notices(
+  file: cli.File,
+  attempt: Str,
+  step: pure fn(edit Order) -> List<Notice> fails Reason,
+) -> Text {
   // Whatever the step is, what's saved is the order that was read, or one that it may become.
   claim before saved.encode(now) { last decode returned was and may_become(was, now) }
 
@@ -74,12 +74,20 @@ fn change<E>(file: cli.File, step: pure fn(edit Order) -> List<Notice> fails E) 
   io.update(file.path(), contents => {
     var current = decode(file, contents else fail io.error(file.path(), :missing))
     before = current.shown().states()
-    notices = step(edit current)
+    notices = step(edit current) catch reason { fail reason.refusing(attempt) }
     description = report.change(before, current, notices)
     saved.encode(current).into_bytes()
   })
 
   description
+}
+
+// The same, for every step but a feed, which alone has notices about scenes.
+fn change(file: cli.File, attempt: Str, step: pure fn(edit Order) fails Reason) -> Text {
+  change_with_notices(file, attempt, (edit current) => {
+    step(edit current)
+    []
+  })
 }
 
 spec fn may_become(was: Order, now: Order) -> Bool {
@@ -115,7 +123,8 @@ fn is_in_future(day: Date) -> Bool { time.days_between(time.date(Clock.now()), d
 // For input that's refused before the order is read. Correcting it won't help if that's closed.
 fn also_if_closed(file: cli.File, message: Str) -> Refused {
   current = load(file) catch _ { return Refused { message } }
-  Refused { message: if current.is_closed() { "{message}, and {closed_message}" } else { message } }
+  if not current.is_closed() { return Refused { message } }
+  Refused { message: "{message}, and {Reason.closed.words()}" }
 }
 
 fn read_feed(scene_files: [cli.FileOrDash]) -> List<Scene> {
@@ -133,76 +142,23 @@ fn add(file: cli.File, scene_files: [cli.FileOrDash]) -> Text {
     fail also_if_closed(file, refused.message)
   }
 
-  change(file, (edit current) => current.feed(scenes)) catch Conflict(conflict) {
-    fail Refused { message: "two different scenes are named {conflict.name}" }
-  }
+  change_with_notices(file, "add", (edit current) => current.feed(scenes))
 }
 
 fn advance(file: cli.File, day: Date) -> Text {
   if is_in_future(day) { fail also_if_closed(file, "{day} is in the future") }
-  change(file, (edit current) => {
-    current.advance(day)
-    []
-  })
-}
-
-fn rewind(file: cli.File, day: Date) -> Text {
-  change(file, (edit current) => {
-    current.rewind(day)
-    []
-  }) catch RewindError(reason) {
-    why: Text = match reason {
-      :complete => "the order is complete"
-      :later_scene(scene) => "scene {scene.name} is dated {scene.taken}"
-    }
-
-    fail Refused { message: "can't rewind to {day}: {why}" }
-  }
-}
-
-fn withdraw(file: cli.File, name: Str) -> Text {
-  change(file, (edit current) => {
-    current.withdraw(name)
-    []
-  }) catch WithdrawError(reason) {
-    fail Refused { message: "can't withdraw {name}: {reason.message}" }
-  }
-}
-
-fn close(file: cli.File, at_least: Percent) -> Text {
-  change(file, (edit current) => {
-    current.close(at_least)
-    []
-  }) catch CloseError(reason) {
-    why: Text = match reason {
-      :complete => "the order is complete"
-      :already_closed => "the order is already closed"
-      :nothing_covered => "no day has a covered cell (0.00%)"
-      :too_little(share) => "the best day covers {share}%, which is less than {at_least}%"
-    }
-
-    fail Refused { message: "can't close: {why}" }
-  }
-}
-
-fn resume(file: cli.File) -> Text {
-  change(file, (edit current) => {
-    current.resume()
-    []
-  }) catch NotClosed(_) {
-    fail Refused { message: "can't resume: the order isn't closed" }
-  }
+  change(file, "advance to {day}", (edit current) => current.advance(day))
 }
 
 fn list_strips(file: cli.File, options: Strips) -> Text {
   var ahead = load(file)
-  ahead.refuse_if_closed()
+  ahead.refuse_if_closed() catch reason { fail reason.refusing("list strips") }
   if options.on is some(day) {
     if not ahead.is_complete() and ahead.today is some(today) and day < today {
       fail Refused { message: "can't list strips on {day}: the order's day is {today}" }
     }
 
-    ahead.advance(day)
+    ahead.advance(day) catch reason { fail reason.refusing("list strips on {day}") }
   }
 
   report.requests(ahead, options.width, options.bridge, options.min_height)
@@ -211,7 +167,7 @@ fn list_strips(file: cli.File, options: Strips) -> Text {
 // Returns what to print.
 fn run(command: Command) -> Text {
   claim if command is :status(_) | :best(_) | :map(_) | :strips(_, _) | :deliver(_) {
-    create never called and change never called
+    create never called and change_with_notices never called
   }
 
   // A saved order's day only goes back if it completes or is rewound.
@@ -244,10 +200,14 @@ fn run(command: Command) -> Text {
     }
     :add(file, scene_files) => add(file, scene_files)
     :advance(file, day) => advance(file, day)
-    :rewind(file, day) => rewind(file, day)
-    :withdraw(file, name) => withdraw(file, name)
-    :close(file, options) => close(file, options.at_least else Percent { hundredths: 0 })
-    :resume(file) => resume(file)
+    :rewind(file, day) => change(file, "rewind to {day}", (edit current) => current.rewind(day))
+    :withdraw(file, name) =>
+      change(file, "withdraw {name}", (edit current) => current.withdraw(name))
+    :close(file, options) => {
+      at_least = options.at_least else Percent { hundredths: 0 }
+      change(file, "close", (edit current) => current.close(at_least))
+    }
+    :resume(file) => change(file, "resume", (edit current) => current.resume())
     :status(file) => report.summary(load(file))
     :best(file) => report.best(load(file))
       else fail Refused { message: "no day has a covered cell" }
@@ -263,7 +223,6 @@ fn main() -> u8 {
   output = run(command) catch e {
     return match e {
       Refused(refused) => io.report(1, "clearsky: {system.unquoted_line(refused.message)}")
-      Closed(_) => io.report(1, "clearsky: {system.unquoted_line(closed_message)}")
       io.Error(failure) => io.report(2, "clearsky: {failure}")
     }
   }

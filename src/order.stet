@@ -20,6 +20,7 @@ import ./delivery
 import ./grid { Region, Scene, SceneName, have_different_names }
 import ./notice { Notice, notices_for }
 import ./percent { Percent }
+import ./refusal { Reason }
 import ./repeats { has_conflict, has_repeated_name, without_repeats }
 
 // `span` is the most days that may lie between two of its pictures. An open order keeps every
@@ -142,9 +143,6 @@ pub fn Order.advance(edit self, day: Date) {
   @today = day
 }
 
-// `later_scene` holds the newest of the kept scenes.
-pub type RewindError = complete | later_scene(Scene)
-
 // Moves an open order back to an earlier day, on which the scenes that are fresh count again.
 pub fn Order.rewind(edit self, day: Date) {
   claim fails
@@ -160,19 +158,14 @@ pub fn Order.rewind(edit self, day: Date) {
   }
 
   @refuse_if_closed()
-  if @is_complete() { fail RewindError.complete }
+  if @is_complete() { fail Reason.complete }
   if not is_after(@today, day) { return }
   if @kept.max_by(scene => scene.taken) is some(newest) and not is_on_or_after(day, newest.taken) {
-    fail RewindError.later_scene(newest)
+    fail Reason.later_scene(newest)
   }
 
   @coverage = coverage_on(day, @kept, copy @coverage.region, @span)
   @today = day
-}
-
-pub table WithdrawError | message: Str {
-  complete              | "the order is complete"
-  not_kept              | "the order holds no such scene"
 }
 
 // Takes back a scene that was added by mistake, or whose cloud mask was wrong.
@@ -189,8 +182,8 @@ pub fn Order.withdraw(edit self, name: Str) {
   claim @today == old @today
 
   @refuse_if_closed()
-  if @is_complete() { fail WithdrawError.complete }
-  if not @kept.any(scene => scene.name == name) { fail WithdrawError.not_kept }
+  if @is_complete() { fail Reason.complete }
+  if not @kept.any(scene => scene.name == name) { fail Reason.not_kept }
   proof without_name(name, @today, @kept, @coverage.region, @span)
   proof name_is_kept_once(name, @kept)
   @kept.retain(scene => scene.name != name)

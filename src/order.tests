@@ -1,4 +1,3 @@
-import ./repeats { Conflict }
 import ./samples { Picture, Shape, gaps, june, region, scene }
 
 fn fed(drawing: Str, scenes: [Scene], span: u32 = 30) -> Order {
@@ -90,7 +89,7 @@ test "a scene that's fed twice counts once" {
 test "a different scene with the same name refuses the whole feed" {
   var order = fed("##", [scene("a", 1, "ox")])
   other = each(scene("a", 1, "oo"), scene("a", 2, "ox"), scene("b", 2, "xx"))
-  expect order.feed([scene("b", 2, "xo"), other]) fails Conflict { .. }
+  expect order.feed([scene("b", 2, "xo"), other]) fails :conflict(_)
   expect order.names() == "a" and order.today == june(1)
 }
 
@@ -99,7 +98,7 @@ test "an old scene holds its name until it's withdrawn" {
   if each(true, false) {
     order.advance(june(32))
     expect order.feed([scene("a", 1, "ox")]) == [Notice { name: "a", kind: :skipped_repeat }]
-    expect order.feed([scene("a", 32, "xo")]) fails Conflict { name: "a" }
+    expect order.feed([scene("a", 32, "xo")]) fails :conflict("a")
   }
 
   order.withdraw("a")

@@ -1,6 +1,7 @@
 // Sorts out scenes that share a name. A repeat is the same scene again, and a conflict is another.
 import ./grid { Scene, have_different_names }
 import ./notice { Notice }
+import ./refusal { Reason }
 
 pub fn has_repeated_name(scenes: [Scene]) -> Bool {
   claim result == not have_different_names(scenes)
@@ -15,9 +16,6 @@ pub fn has_repeated_name(scenes: [Scene]) -> Bool {
 
   false
 }
-
-// Two different scenes have this name.
-pub data Conflict { name: Text }
 
 // A fed scene has the name of a different one, which is kept or fed too.
 pub spec fn has_conflict(kept: [Scene], fed: [Scene]) -> Bool {
@@ -70,7 +68,7 @@ pub fn without_repeats(kept: [Scene], fed: [Scene]) -> (List<Scene>, List<Notice
     }
 
     if known.get(scene.name) is some(namesake) {
-      if namesake != scene { fail Conflict { name: scene.name } }
+      if namesake != scene { fail Reason.conflict(scene.name) }
       repeats.push(Notice { name: scene.name, kind: :skipped_repeat })
     } else {
       known[scene.name] = scene
