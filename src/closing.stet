@@ -155,7 +155,7 @@ pub fn Order.shown(self) -> read Coverage {
   if @offer is some(offer) { offer.delivery } else { @coverage }
 }
 
-pub fn Order.refuse_if_closed(self) {
+fn Order.refuse_if_closed(self) {
   if @is_closed() { fail Reason.closed }
 }
 

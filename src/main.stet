@@ -152,15 +152,8 @@ fn advance(file: cli.File, day: Date) -> Text {
 
 fn list_strips(file: cli.File, options: Strips) -> Text {
   var ahead = load(file)
-  ahead.refuse_if_closed() catch reason { fail reason.refusing("list strips") }
-  if options.on is some(day) {
-    if not ahead.is_complete() and ahead.today is some(today) and day < today {
-      fail Refused { message: "can't list strips on {day}: the order's day is {today}" }
-    }
-
-    ahead.advance(day) catch reason { fail reason.refusing("list strips on {day}") }
-  }
-
+  attempt = if options.on is some(day) { "list strips on {day}" } else { "list strips" }
+  ahead.look_ahead(options.on) catch reason { fail reason.refusing(attempt) }
   report.requests(ahead, options.width, options.bridge, options.min_height)
 }
 

@@ -143,6 +143,28 @@ pub fn Order.advance(edit self, day: Date) {
   @today = day
 }
 
+// Moves an order on to the day that its strips are wanted for, if one is given. Unlike `advance`,
+// it refuses an earlier day, since today's strips would then pass for that day's.
+pub fn Order.look_ahead(edit self, on: Date?) {
+  claim fails
+    == ((old self).is_closed()
+      or (not (old self).is_complete() and on is some(day) and is_after(old @today, day)))
+  claim @kept == old @kept
+  claim if succeeds and not (old self).is_complete() and on is some(day) {
+    @today == day
+  } else {
+    identical(self, old self)
+  }
+
+  @refuse_if_closed()
+  day = on else return
+  if not @is_complete() and @today is some(today) and day < today {
+    fail Reason.already_past(today)
+  }
+
+  @advance(day)
+}
+
 // Moves an open order back to an earlier day, on which the scenes that are fresh count again.
 pub fn Order.rewind(edit self, day: Date) {
   claim fails

@@ -1,4 +1,5 @@
 // Why a command is refused, and the words that an order's reasons are given in.
+import time { Date }
 import ./grid { Scene }
 import ./percent { Percent }
 
@@ -11,6 +12,7 @@ pub type Reason =
   | complete
   | conflict(name: Text)
   | later_scene(newest: Scene)
+  | already_past(today: Date)
   | not_kept
   | already_closed
   | nothing_covered
@@ -23,6 +25,7 @@ pub fn Reason.words(self) -> Text {
     :complete => "the order is complete"
     :conflict(name) => "two different scenes are named {name}"
     :later_scene(newest) => "scene {newest.name} is dated {newest.taken}"
+    :already_past(today) => "the order's day is {today}"
     :not_kept => "the order holds no such scene"
     :already_closed => "the order is already closed"
     :nothing_covered => "no day has a covered cell (0.00%)"
