@@ -142,6 +142,8 @@ fn add(file: cli.File, scene_files: [cli.FileOrDash]) -> Text {
     fail also_if_closed(file, refused.message)
   }
 
+  // The parser proves that its masks are well drawn, but that isn't known inside the closure.
+  // allow(slow-guard): it runs once, and takes one pass over masks that have just been parsed.
   change_with_notices(file, "add", (edit current) => current.feed(scenes))
 }
 
