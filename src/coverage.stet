@@ -2,36 +2,12 @@
 part proofs/coverage
 
 import ./grid { Region, Scene, have_different_names, overlap }
+import ./tally { Tally, gaps_in_row }
 
 pub type CellState = unordered | outstanding | covered
 
-// `looks` says how many of the scenes show each cell clear, and `gaps` how many ordered cells have
-// no look, so that adding or dropping a scene takes time for that scene alone.
-pub type Coverage {
-  pub readonly region: Region,
-  pub readonly scenes: List<Scene>,
-  looks: List<List<Int>>,
-  gaps: Int,
-}
-  claim has_shape(@looks, @region)
-  claim @gaps == gaps_in(@looks, @region)
-  claim every row, line in @looks {
-    every column, count in line {
-      count == @scenes.count(scene => scene.is_clear_at(column, row))
-    }
-  }
-
-spec fn has_shape(looks: [List<Int>], region: Region) -> Bool {
-  looks.size == region.rows.size and every row, line in looks { line.size == region.rows[row].size }
-}
-
-spec fn gaps_in(looks: [List<Int>], region: Region) -> Int {
-  range_list(0, looks.size).sum(row => gaps_in_row(looks[row], region, row))
-}
-
-spec fn gaps_in_row(line: [Int], region: Region, row: Int) -> Int {
-  range_list(0, line.size).sum(column => Int(region.has(column, row) and line[column] == 0))
-}
+pub type Coverage { pub readonly region: Region, pub readonly scenes: List<Scene>, tally: Tally }
+  claim @tally.is_of(@scenes, @region)
 
 pub spec fn is_shown(scenes: [Scene], column: Int, row: Int) -> Bool {
   any scene in scenes { scene.is_clear_at(column, row) }
@@ -69,18 +45,13 @@ spec fn gaps_left_in_row(scenes: [Scene], region: Region, row: Int) -> Int {
 pub fn Coverage.new(region: Region) -> Coverage {
   claim result.region == region and result.scenes.is_empty()
 
-  Coverage {
-    region,
-    scenes: [],
-    looks: region.rows.map(line => List.filled(line.size, 0)),
-    gaps: region.rows.sum(line => line.bytes.count(byte => byte == '#')),
-  }
+  Coverage { region, scenes: [], tally: Tally.new(region) }
 }
 
 pub fn Coverage.add(edit self, take scene: Scene) {
   claim @region == old @region and @scenes == old @scenes + [old scene]
 
-  @gaps += count_scene(edit @looks, @region, scene, 1)
+  @tally.add(scene, @region)
   @scenes.push(scene)
 }
 
@@ -89,8 +60,8 @@ pub fn Coverage.retain(edit self, keeps: pure fn(Scene) -> Bool) {
   claim @region == old @region and @scenes == (old @scenes).filter(keeps)
 
   for at, scene in @scenes {
-    invariant has_shape(@looks, @region) and @gaps == gaps_in(@looks, @region)
-    invariant every row, line in @looks {
+    invariant @tally.fits(@region)
+    invariant every row, line in @tally.looks {
       every column, count in line {
         count
           == @scenes[..at].filter(keeps).count(kept => kept.is_clear_at(column, row))
@@ -98,66 +69,10 @@ pub fn Coverage.retain(edit self, keeps: pure fn(Scene) -> Bool) {
       }
     }
 
-    if not keeps(scene) { @gaps += count_scene(edit @looks, @region, scene, -1) }
+    if not keeps(scene) { @tally.remove(scene, @region) }
   }
 
   @scenes.retain(keeps)
-}
-
-// Adds `change` to each cell that the scene shows clear. Returns how many more gaps that leaves.
-fn count_scene(edit looks: List<List<Int>>, region: Region, scene: Scene, change: Int) -> Int {
-  claim result == gaps_in(looks, region) - gaps_in(old looks, region)
-  claim looks.size == (old looks).size
-  claim every row, line in looks { line.size == (old looks)[row].size }
-  claim every row, line in looks {
-    every column, count in line {
-      count == (old looks)[row][column] + if scene.is_clear_at(column, row) { change } else { 0 }
-    }
-  }
-
-  (top, bottom) = overlap(scene.top, scene.mask.size, looks.size)
-  var opened = 0
-  for row in top..bottom {
-    spec before = looks
-    opened += count_row(edit looks[row], region, scene, row, change)
-
-    // Only this row has changed, so only its share of the sum has.
-    proof sum_differs_at(
-      range_list(0, looks.size),
-      row,
-      at => gaps_in_row(looks[at], region, at),
-      at => gaps_in_row(before[at], region, at),
-    )
-  }
-
-  opened
-}
-
-fn count_row(edit line: List<Int>, region: Region, scene: Scene, row: Int, change: Int) -> Int {
-  require scene.top <= row < scene.top + scene.mask.size
-  claim result == gaps_in_row(line, region, row) - gaps_in_row(old line, region, row)
-  claim line.size == (old line).size
-  claim every column, count in line {
-    count == (old line)[column] + if scene.is_clear_at(column, row) { change } else { 0 }
-  }
-
-  (left, right) = overlap(scene.left, scene.mask[row - scene.top].size, line.size)
-  var opened = 0
-  for column in left..right {
-    if not scene.is_clear_at(column, row) { continue }
-    spec before = line
-    had = line[column]
-    line[column] = had + change
-    if region.has(column, row) { opened += Int(had + change == 0) - Int(had == 0) }
-    proof sum_differs_at(
-      range_list(0, line.size),
-      column,
-      at => Int(region.has(at, row) and line[at] == 0),
-      at => Int(region.has(at, row) and before[at] == 0),
-    )
-  }
-
-  opened
 }
 
 // Returns the state of each cell of the region's drawing, row by row.
@@ -171,14 +86,14 @@ pub fn Coverage.states(self) -> List<List<CellState>> {
     }
   }
 
-  List.filled_by(@looks.size, row => {
-    List.filled_by(@looks[row].size, column => @state_at(column, row))
+  List.filled_by(@tally.looks.size, row => {
+    List.filled_by(@tally.looks[row].size, column => @state_at(column, row))
   })
 }
 
 fn Coverage.state_at(self, column: Int, row: Int) -> CellState {
   if not @region.has(column, row) { return :unordered }
-  if @looks[row][column] > 0 { :covered } else { :outstanding }
+  if @tally.looks[row][column] > 0 { :covered } else { :outstanding }
 }
 
 pub data Counts { covered: Int, outstanding: Int }
@@ -203,13 +118,14 @@ pub fn Coverage.counts(self) -> Counts {
 pub fn Coverage.is_full(self) -> Bool {
   claim result == covers(@scenes, @region)
 
-  prove every row, line in @looks {
+  prove every row, line in @tally.looks {
     (gaps_in_row(line, @region, row) == 0)
       == every column, count in line { not (@region.has(column, row) and count == 0) }
   }
 
-  prove (@gaps == 0) == every row, line in @looks { gaps_in_row(line, @region, row) == 0 }
-  @gaps == 0
+  prove (@tally.gaps == 0)
+    == every row, line in @tally.looks { gaps_in_row(line, @region, row) == 0 }
+  @tally.gaps == 0
 }
 
 // Each of the scenes is the only one to show some ordered cell.
@@ -268,12 +184,14 @@ spec fn is_one_fewer(after: [Scene], before: [Scene], gone: Scene, region: Regio
 fn Coverage.needs(self, scene: Scene) -> Bool {
   claim result == is_needed(scene, @scenes, @region)
 
-  (top, bottom) = overlap(scene.top, scene.mask.size, @looks.size)
+  (top, bottom) = overlap(scene.top, scene.mask.size, @tally.looks.size)
   for row in top..bottom {
-    (left, right) = overlap(scene.left, scene.mask[row - scene.top].size, @looks[row].size)
+    (left, right) = overlap(scene.left, scene.mask[row - scene.top].size, @tally.looks[row].size)
     for column in left..right {
       // The count is tested first, since a speckled mask is slow to branch on.
-      if @looks[row][column] == 1 and @region.has(column, row) and scene.is_clear_at(column, row) {
+      if @tally.looks[row][column] == 1
+          and @region.has(column, row)
+          and scene.is_clear_at(column, row) {
         return true
       }
     }
@@ -286,7 +204,7 @@ fn Coverage.swap_remove(edit self, at: Int) {
   require 0 <= at < @scenes.size
   claim is_one_fewer(@scenes, old @scenes, (old @scenes)[at], @region)
 
-  @gaps += count_scene(edit @looks, @region, @scenes[at], -1)
+  @tally.remove(@scenes[at], @region)
   _ = @scenes.swap_remove(at)
 }
 
@@ -297,31 +215,16 @@ pub type Window {
   pub readonly scenes: List<Scene>,
   pub readonly start: Size,
   pub readonly end: Size,
-  looks: List<List<Int>>,
-  gaps: Int,
+  tally: Tally,
 }
   claim @start <= @end <= @scenes.size
-  claim has_shape(@looks, @region)
-  claim @gaps == gaps_in(@looks, @region)
-  claim every row, line in @looks {
-    every column, count in line {
-      count == @scenes[@start..@end].count(scene => scene.is_clear_at(column, row))
-    }
-  }
+  claim @tally.is_of(@scenes[@start..@end], @region)
 
 pub fn Window.new(region: Region, scenes: [Scene]) -> Window {
   claim result.region == region and result.scenes == scenes
   claim result.start == 0 and result.end == 0
 
-  var empty = Coverage.new(region)
-  Window {
-    region: take empty.region,
-    scenes,
-    start: 0,
-    end: 0,
-    looks: take empty.looks,
-    gaps: empty.gaps,
-  }
+  Window { region, scenes, start: 0, end: 0, tally: Tally.new(region) }
 }
 
 pub fn Window.add_next(edit self) {
@@ -329,7 +232,7 @@ pub fn Window.add_next(edit self) {
   claim @region == old @region and @scenes == old @scenes
   claim @start == old @start and @end == old @end + 1
 
-  @gaps += count_scene(edit @looks, @region, @scenes[@end], 1)
+  @tally.add(@scenes[@end], @region)
   @end += 1
 }
 
@@ -338,13 +241,13 @@ pub fn Window.drop_first(edit self) {
   claim @region == old @region and @scenes == old @scenes
   claim @start == old @start + 1 and @end == old @end
 
-  @gaps += count_scene(edit @looks, @region, @scenes[@start], -1)
+  @tally.remove(@scenes[@start], @region)
   @start += 1
 }
 
 pub fn Window.outstanding(self) -> Int {
   claim result == gaps_left(@scenes[@start..@end], @region)
 
-  proof looks_count_the_gaps(@looks, @scenes[@start..@end], @region)
-  @gaps
+  proof tally_counts_the_gaps(@tally, @scenes[@start..@end], @region)
+  @tally.gaps
 }

@@ -15,6 +15,10 @@ pub fn Region.has_ordered_cell(self) -> Bool {
   }
 }
 
+pub fn Region.ordered_count(self) -> Int {
+  @rows.sum(line => line.bytes.count(byte => byte == '#'))
+}
+
 pub const region_cells = ascii_set("#.")
 
 pub fn Region.is_well_drawn(self) -> Bool {

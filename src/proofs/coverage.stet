@@ -1,16 +1,10 @@
 part of coverage
 
-proof fn looks_count_the_gaps(looks: [List<Int>], scenes: [Scene], region: Region) {
-  require has_shape(looks, region)
-  require every row, line in looks {
-    every column, count in line {
-      count == scenes.count(scene => scene.is_clear_at(column, row))
-    }
-  }
+proof fn tally_counts_the_gaps(tally: Tally, scenes: [Scene], region: Region) {
+  require tally.is_of(scenes, region)
+  claim tally.gaps == gaps_left(scenes, region)
 
-  claim gaps_in(looks, region) == gaps_left(scenes, region)
-
-  prove every row, line in looks {
+  prove every row, line in tally.looks {
     gaps_in_row(line, region, row) == gaps_left_in_row(scenes, region, row)
   } by {
     sum_same(
