@@ -105,13 +105,10 @@ pub fn Coverage.counts(self) -> Counts {
   claim result.outstanding == gaps_left(@scenes, @region)
   claim result.covered + result.outstanding == gaps_left([], @region)
 
-  states = @states()
-  proof states_count_the_gaps(states, @scenes, @region)
+  proof tally_counts_the_gaps(@tally, @scenes, @region)
+  proof states_count_the_gaps(@states(), @scenes, @region)
   proof all_cells_are_gaps_at_first(@region)
-  Counts {
-    covered: states.sum(line => line.count(state => state == :covered)),
-    outstanding: states.sum(line => line.count(state => state == :outstanding)),
-  }
+  Counts { covered: @region.ordered_count() - @tally.gaps, outstanding: @tally.gaps }
 }
 
 // A feed asks this on each of its days, so it mustn't look at the cells.
