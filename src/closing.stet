@@ -109,6 +109,10 @@ pub proof fn closed_order_offers_the_most(order: Order, chosen: [Scene]) {
   open_order_has_nothing_to_deliver(order, delivered)
   if newest_day(chosen) is some(day) {
     fewer_leave_more_gaps(chosen, fresh_on(day, order.kept, order.span), order.coverage.region)
+    prove gaps_left(delivered, order.coverage.region)
+      <= gaps_on(day, order.kept, order.coverage.region, order.span)
+  } else {
+    fewer_leave_more_gaps(chosen, delivered, order.coverage.region)
   }
 }
 

@@ -200,6 +200,7 @@ fn Coverage.needs(self, scene: Scene) -> Bool {
 fn Coverage.swap_remove(edit self, at: Int) {
   require 0 <= at < @scenes.size
   claim is_one_fewer(@scenes, old @scenes, (old @scenes)[at], @region)
+  claim every scene in @scenes { (old @scenes).has(scene) }
 
   @tally.remove(@scenes[at], @region)
   _ = @scenes.swap_remove(at)

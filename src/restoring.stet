@@ -21,6 +21,25 @@ pub fn Order.restore(
   take scenes: List<Scene>,
   offered: List<SceneName>?,
 ) -> Order {
+  claim if succeeds {
+    result.span == span
+      and result.today == today
+      and result.coverage.region == region
+      and result.kept == old scenes
+      and result.is_closed() == (offered is not none)
+  }
+
+  claim if succeeds and offered is some(names) {
+    result.offer is some(offer) and offer.delivery.scenes == scenes_named(names, old scenes)
+  }
+
+  // The file doesn't give the offer's day, but only one day can be the best.
+  claim if succeeds and result.offer is some(offer) {
+    every day: Date {
+      if is_best_day(day, old scenes, region, span) { offer.day == day }
+    }
+  }
+
   var restored = restore_unclosed(region, span, today, scenes)
   if offered is some(names) { restored.restore_offer(scenes_named(names, restored.kept)) }
   restored

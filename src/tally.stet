@@ -42,6 +42,14 @@ pub fn Tally.add(edit self, scene: Scene, region: Region) {
 }
 
 pub fn Tally.remove(edit self, scene: Scene, region: Region) {
+  proved require @fits(region)
+  claim @fits(region)
+  claim every row, line in @looks {
+    every column, count in line {
+      count == (old @looks)[row][column] - Int(scene.is_clear_at(column, row))
+    }
+  }
+
   @gaps += count_scene(edit @looks, region, scene, -1)
 }
 
