@@ -213,7 +213,7 @@ fn run(command: Command) -> Text {
   }
 }
 
-fn main() -> u8 {
+pub fn main() -> u8 {
   command = cli.read<Command>("clearsky") catch e { return cli.report(e) }
   output = run(command) catch e {
     return match e {

@@ -2,38 +2,12 @@
 import server/scenarios {
   CommandResult, check_all_or_nothing, check_concurrent, read_file, run_command, write_file,
 }
+import ./commands/helpers {
+  closed_message, expect_failure, forest, no_scene_message, output, strips_heading, wet_season,
+  with_order,
+}
 import ./grid { Region }
 import ./samples { Picture, Shape, gaps, june, marked, region }
-
-const files: List<(Str, [u8])> = [
-  ("wood", "###\n##.\n"),
-  ("west", "scene w 2020-06-01 0 0\noo\nox\n"),
-  ("east", "scene e 2020-06-20 1 0\nxo\nxo\n"),
-  ("cloud", "scene c 2020-06-01 0 0\nxx\n"),
-  ("south", "scene s 2020-07-01 -1 1\nxxo\n"),
-]
-
-// Runs a test's commands on a machine that has the files above, and a new order named o.
-fn with_order(commands: fn()) {
-  scenarios.run(main, autostart: false, files: files, () => {
-    expect output("new o wood") == "No scenes yet: 0 of 5 cells covered, 5 outstanding\n"
-    commands()
-  })
-}
-
-fn output(command: Str, input: Str = "") -> Text {
-  outcome = run_command(command, input: input)
-  expect outcome.stderr == "" and outcome.exit_code == 0
-  outcome.stdout
-}
-
-// Expects the command to fail in this way, and to leave the order as it was.
-fn expect_failure(command: Str, exit_code: u8, message: Str, input: Str = "") {
-  before = read_file("o")
-  expect run_command(command, input: input)
-    == CommandResult { exit_code, stderr: "clearsky: {message}\n" }
-  expect read_file("o") == before
-}
 
 test "an order is covered pass by pass, and then delivered" with scenarios {
   with_order(() => {
@@ -94,7 +68,7 @@ test "a closed order delivers the scenes in its file, even if others would do" w
 test "a short strip is joined even to one that's tall enough" with scenarios {
   with_order(() => {
     write_file("o", `{"span":30,"region":{"rows":["#..","...","###","###","###"]},"scenes":[]}`)
-    expect output("strips o --min-height 3") == "column,row,width,height,outstanding\n0,0,3,5,10\n"
+    expect output("strips o --min-height 3") == "{strips_heading}0,0,3,5,10\n"
   })
 }
 
@@ -121,24 +95,22 @@ test "cells reopen on a day with no pass" with scenarios {
 
 test "strips list today's gaps, or a later day's without changing the order" with scenarios {
   with_order(() => {
-    header = "column,row,width,height,outstanding\n"
     _ = output("add o west")
-    expect output("strips o --on 2020-07-02") == "{header}0,0,3,2,5\n"
-    expect output("strips o") == "{header}1,0,2,2,2\n"
-    expect output("strips o --width 1") == "{header}1,1,1,1,1\n2,0,1,1,1\n"
+    expect output("strips o --on 2020-07-02") == "{strips_heading}0,0,3,2,5\n"
+    expect output("strips o") == "{strips_heading}1,0,2,2,2\n"
+    expect output("strips o --width 1") == "{strips_heading}1,1,1,1,1\n2,0,1,1,1\n"
     expect run_command("strips o --width 0").exit_code == 2
 
     _ = output("add o east south")
-    expect output("strips o --on 2999-01-01") == header
+    expect output("strips o --on 2999-01-01") == strips_heading
   })
 }
 
 test "strips are ten columns wide and bridge no row, unless the options say so" with scenarios {
   with_order(() => {
-    header = "column,row,width,height,outstanding\n"
     _ = output("new p -", "###########\n...........\n#..........\n")
-    expect output("strips p") == "{header}0,0,10,1,10\n0,2,1,1,1\n10,0,1,1,1\n"
-    expect output("strips p --bridge 1") == "{header}0,0,10,3,11\n10,0,1,1,1\n"
+    expect output("strips p") == "{strips_heading}0,0,10,1,10\n0,2,1,1,1\n10,0,1,1,1\n"
+    expect output("strips p --bridge 1") == "{strips_heading}0,0,10,3,11\n10,0,1,1,1\n"
   })
 }
 
@@ -149,7 +121,7 @@ fn strips_of(drawing: Str, mask: Str, options: Str) -> Text {
   saved_before = read_file("p")
   listed = output("strips p {options}")
   expect read_file("p") == saved_before
-  listed.strip_prefix("column,row,width,height,outstanding\n") else panic("it has a heading")
+  listed.strip_prefix(strips_heading) else panic("it has a heading")
 }
 
 test "a short strip is lengthened to the least height" with scenarios {
@@ -176,8 +148,7 @@ test "a later day's strips are lengthened too" with scenarios {
     _ = output("new p -", "###\n".repeat(7))
     _ = output("add p -", "scene old 2026-06-01 0 2\nooo\n")
     _ = output("add p -", "scene new 2026-06-20 0 0\nooo\noxo\nxxo\nooo\nooo\nooo\nooo\n")
-    expect output("strips p --on 2026-07-02 --min-height 4")
-      == "column,row,width,height,outstanding\n0,1,2,4,3\n"
+    expect output("strips p --on 2026-07-02 --min-height 4") == "{strips_heading}0,1,2,4,3\n"
   })
 }
 
@@ -214,18 +185,13 @@ test "a wrong mask is withdrawn and corrected, but only while the order is open"
   })
 }
 
-// An order for the region `####` that holds the scene `west`, in a file from the first release.
-const forest = `{"span":30,"today":"2026-06-01","region":{"rows":["####"]},"scenes":[`
-  + `{"name":"west","taken":"2026-06-01","left":0,"top":0,"mask":["oo"]}]}`
-
 test "strips for a mistyped year are refused, and aren't today's" with scenarios {
   with_order(() => {
-    header = "column,row,width,height,outstanding\n"
     write_file("o", forest)
     message = "can't list strips on 2025-07-05: the order's day is 2026-06-01"
     expect_failure("strips o --on 2025-07-05", 1, message)
-    expect output("strips o --on 2026-07-05") == "{header}0,0,4,1,4\n"
-    expect output("strips o --on 2026-06-01") == "{header}2,0,2,1,2\n"
+    expect output("strips o --on 2026-07-05") == "{strips_heading}0,0,4,1,4\n"
+    expect output("strips o --on 2026-06-01") == "{strips_heading}2,0,2,1,2\n"
   })
 }
 
@@ -239,10 +205,10 @@ test "only an open order that has a day refuses strips for an earlier one" with 
     expect_failure("strips o --on 2020-06-09", 1, message)
 
     _ = output("close o")
-    expect_failure("strips o --on 2020-05-31", 1, is_closed)
+    expect_failure("strips o --on 2020-05-31", 1, closed_message)
     _ = output("resume o")
     _ = output("add o east south")
-    expect output("strips o --on 2020-05-31") == "column,row,width,height,outstanding\n"
+    expect output("strips o --on 2020-05-31") == strips_heading
   })
 }
 
@@ -325,13 +291,6 @@ test "an order isn't rewound past its newest scene, or once it's complete" with 
   })
 }
 
-// An order for the region `######`, which was covered best on July 1.
-const wet_season = `{"span":30,"today":"2026-08-05","region":{"rows":["######"]},"scenes":[`
-  + `{"name":"west","taken":"2026-06-01","left":0,"top":0,"mask":["oox"]},`
-  + `{"name":"mid","taken":"2026-06-10","left":1,"top":0,"mask":["o"]},`
-  + `{"name":"east","taken":"2026-07-01","left":2,"top":0,"mask":["ooxx"]},`
-  + `{"name":"august","taken":"2026-08-05","left":4,"top":0,"mask":["ox"]}]}`
-
 test "best gives the day that covered the most, and saves nothing" with scenarios {
   with_order(() => {
     write_file("o", wet_season)
@@ -354,8 +313,6 @@ test "best needs a covered cell, and gives a completed order's status" with scen
   })
 }
 
-const is_closed = "the order is closed (resume opens it again)"
-
 test "an order is closed on its best day, and resumed for a late mask" with scenarios {
   with_order(() => {
     write_file("o", wet_season)
@@ -367,7 +324,7 @@ test "an order is closed on its best day, and resumed for a late mask" with scen
     expect output("deliver o") == scenes
 
     late = "scene late 2026-06-15 4 0\noo\n"
-    expect_failure("add o -", 1, is_closed, late)
+    expect_failure("add o -", 1, closed_message, late)
     expect output("resume o")
       == "1 cell newly covered, 4 reopened\n2026-08-05: 1 of 6 cells covered, 5 outstanding\n"
     expect read_file("o") == wet_season
@@ -426,10 +383,10 @@ test "a closed order refuses strips and every change, even one that would do not
       "strips o --on 2020-07-02",
       "strips o --min-height 3",
     ] {
-      expect_failure(command, 1, is_closed)
+      expect_failure(command, 1, closed_message)
     }
 
-    expect_failure("add o -", 1, is_closed, "scene w 2020-06-02 0 0\no")
+    expect_failure("add o -", 1, closed_message, "scene w 2020-06-02 0 0\no")
     expect_failure("close o", 1, "can't close: the order is already closed")
   })
 }
@@ -438,11 +395,16 @@ test "a closed order says so even if the command has a mistake too" with scenari
   with_order(() => {
     _ = output("add o west")
     _ = output("close o")
-    expect_failure("advance o 2202-07-03", 1, "2202-07-03 is in the future, and {is_closed}")
+    expect_failure("advance o 2202-07-03", 1, "2202-07-03 is in the future, and {closed_message}")
     future = "scene f is dated 2202-07-03, which is in the future"
-    expect_failure("add o -", 1, "{future}, and {is_closed}", "scene f 2202-07-03 0 0\no")
-    expect_failure("add o -", 1, "-:1: expected: scene NAME DATE COLUMN ROW, and {is_closed}", "oo")
-    expect_failure("add o -", 1, "-:1: {no_scene}, and {is_closed}")
+    expect_failure("add o -", 1, "{future}, and {closed_message}", "scene f 2202-07-03 0 0\no")
+    expect_failure(
+      "add o -",
+      1,
+      "-:1: expected: scene NAME DATE COLUMN ROW, and {closed_message}",
+      "oo",
+    )
+    expect_failure("add o -", 1, "-:1: {no_scene_message}, and {closed_message}")
     expect_failure("add o gone", 2, `"gone": no such file or folder`)
     expect_failure("advance gone 2202-07-03", 1, "2202-07-03 is in the future")
   })
@@ -475,17 +437,15 @@ test "a bad scene refuses the whole feed" with scenarios {
   })
 }
 
-const no_scene = "this file has no scene (use advance for a day with no pass)"
-
 test "a failed download doesn't pass for a feed" with scenarios {
   with_order(() => {
     write_file("o", forest)
     write_file("east.txt", "scene east 2026-06-02 2 0\nox\n")
     write_file("failed.txt", "")
     write_file("quiet.txt", "// No passes today\n\n")
-    expect_failure("add o east.txt failed.txt", 1, "failed.txt:1: {no_scene}")
-    expect_failure("add o quiet.txt", 1, "quiet.txt:1: {no_scene}")
-    expect_failure("add o -", 1, "-:1: {no_scene}")
+    expect_failure("add o east.txt failed.txt", 1, "failed.txt:1: {no_scene_message}")
+    expect_failure("add o quiet.txt", 1, "quiet.txt:1: {no_scene_message}")
+    expect_failure("add o -", 1, "-:1: {no_scene_message}")
     expect output("add o -", "scene west 2026-06-01 0 0\noo\n")
       == "Skipped west: it was added before\n0 cells newly covered, 0 reopened\n"
         + "2026-06-01: 2 of 4 cells covered, 2 outstanding\n"
@@ -516,7 +476,7 @@ test "a feed is accepted only if each of its files has a scene" (
 
     (command, input) = ("add o {names.join(" ")}", downloads[downloads.size - 1].text)
     if downloads.find_where(download => not download.has_scene) is some(at) {
-      expect_failure(command, 1, "{names[at]}:1: {no_scene}", input)
+      expect_failure(command, 1, "{names[at]}:1: {no_scene_message}", input)
     } else {
       _ = output(command, input)
     }
