@@ -1,7 +1,9 @@
-// These tests run the real main on a simulated machine.
+// Tests that span the commands. The others that run the real main are in commands/, which has a
+// file named for each command, helpers.tests for what they share, model.tests for the model, and
+// saving.tests for the order's file.
 import time
-import server/scenarios { check_all_or_nothing, check_concurrent, read_file, write_file }
-import ./commands/helpers { expect_failure, output, wet_season, with_order }
+import server/scenarios
+import ./commands/helpers { expect_failure, output, with_order }
 
 test "an order is covered pass by pass, and then delivered" with scenarios {
   with_order(() => {
@@ -39,84 +41,5 @@ test "an order may be moved on to tomorrow, but no later" with scenarios {
     later = today.plus_days(2) else panic("it's a date")
     expect_failure("advance o {later}", 1, "{later} is in the future")
     expect output("advance o {tomorrow}").contains("{tomorrow}: 0 of 5")
-  })
-}
-
-test "an order is never overwritten, or made up" with scenarios {
-  with_order(() => {
-    _ = output("add o west")
-    expect_failure("new o wood", 2, `"o": it already exists`)
-    expect_failure("add gone west", 2, `"gone": no such file or folder`)
-    expect_failure("new gone -", 1, "-:1: the region has no ordered cell (#)", "..")
-    expect read_file("gone") is none
-
-    write_file("o", "[]")
-    expect_failure("add o west", 1, "o isn't a readable order: must be an object")
-
-    write_file("o", `{"span":30,"today":null,"region":{"rows":[".."]},"scenes":[]}`)
-    expect_failure("status o", 1, "o isn't a readable order: its region has no ordered cell")
-  })
-}
-
-table Concurrent | arguments: Str {
-  create         | "new p wood"
-  create_other   | "new p wood --days 7"
-  add_west       | "add o west"
-  add_rest       | "add o east south"
-  advance        | "advance o 2020-07-02"
-  rewind         | "rewind o 2020-06-01"
-  withdraw       | "withdraw o w"
-  withdraw_kept  | "withdraw o c"
-  read           | "status o"
-}
-
-test "two commands at once act as if one ran after the other" with scenarios {
-  set_time_limit(120s)
-  first = each(Concurrent.all)
-  second = each(Concurrent.all)
-  with_order(() => {
-    _ = output("add o cloud")
-    check_concurrent(first.arguments, second.arguments)
-  })
-}
-
-test "closing and resuming take their turn with other commands" with scenarios {
-  set_time_limit(120s)
-  starts_closed = each(false, true)
-  first = each("close o", "resume o")
-  second = each("close o", "resume o", "add o east", "add o east south", "withdraw o w", "best o")
-  with_order(() => {
-    _ = output("add o west")
-    if starts_closed { _ = output("close o") }
-    check_concurrent(first, second)
-  })
-}
-
-test "whatever fails, an order is closed or open" with scenarios {
-  command = each("close o", "resume o")
-  with_order(() => {
-    write_file("o", wet_season)
-    if command == "resume o" { _ = output("close o") }
-    check_all_or_nothing(command)
-  })
-}
-
-test "whatever fails, the order is the old one or the new one" with scenarios {
-  command = each("new p wood", "add o west", "add o west east south", "advance o 2020-07-02")
-  with_order(() => check_all_or_nothing(command))
-}
-
-test "whatever fails, a scene is withdrawn or still kept" with scenarios {
-  with_order(() => {
-    _ = output("add o west east")
-    check_all_or_nothing("withdraw o w")
-  })
-}
-
-test "whatever fails, an order is rewound or still on its day" with scenarios {
-  with_order(() => {
-    _ = output("add o west")
-    _ = output("advance o 2020-09-01")
-    check_all_or_nothing("rewind o 2020-06-02")
   })
 }
