@@ -1,6 +1,6 @@
 import random
 import ./grid { Region, Scene }
-import ./samples { Picture, Shape, gaps, marked, region, scene, scenes_of }
+import ./samples { Picture, Shape, gaps, marked, names, region, scene, scenes_of }
 
 fn narrowed(drawing: Str, scenes: [Scene]) -> List<Scene> {
   var coverage = Coverage.new(region(drawing))
@@ -8,8 +8,6 @@ fn narrowed(drawing: Str, scenes: [Scene]) -> List<Scene> {
   narrow(edit coverage)
   coverage.scenes
 }
-
-fn names(scenes: [Scene]) -> Text { scenes.map(shot => shot.name).sorted().join(" ") }
 
 test "one wide scene is preferred to several narrow ones" {
   var scenes: List<Scene> = [scene("a", 2, "oxx"), scene("b", 2, "xox"), scene("c", 2, "xxo")]

@@ -1,6 +1,6 @@
-// Tests that span the commands. The others that run the real main are in commands/, which has a
-// file named for each command, helpers.tests for what they share, model.tests for the model, and
-// saving.tests for the order's file.
+// Tests that span the commands. The others that run the real main are in commands/, in files that
+// are named for their command. There, helpers.tests has what they share, model.tests has the model,
+// and saving.tests has the tests of `new` and of the order's file.
 import time
 import server/scenarios
 import ./commands/helpers { expect_failure, output, with_order }
@@ -23,23 +23,16 @@ test "an order is covered pass by pass, and then delivered" with scenarios {
   })
 }
 
-test "a scene may be dated tomorrow, but no later" with scenarios {
+test "a scene or an advance may be dated tomorrow, but no later" with scenarios {
   with_order(() => {
     today = time.date(Clock.now())
     tomorrow = today.plus_days(1) else panic("it's a date")
     later = today.plus_days(each(2, 20_000)) else panic("it's a date")
     message = "scene f is dated {later}, which is in the future"
     expect_failure("add o - west", 1, message, "scene f {later} 0 0\no")
-    expect output("add o -", "scene f {tomorrow} 0 0\no").contains("{tomorrow}: 1 of 5")
-  })
-}
-
-test "an order may be moved on to tomorrow, but no later" with scenarios {
-  with_order(() => {
-    today = time.date(Clock.now())
-    tomorrow = today.plus_days(1) else panic("it's a date")
-    later = today.plus_days(2) else panic("it's a date")
     expect_failure("advance o {later}", 1, "{later} is in the future")
-    expect output("advance o {tomorrow}").contains("{tomorrow}: 0 of 5")
+
+    (command, covered) = each(("add o -", 1), ("advance o {tomorrow}", 0))
+    expect output(command, "scene f {tomorrow} 0 0\no").contains("{tomorrow}: {covered} of 5")
   })
 }

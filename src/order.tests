@@ -1,4 +1,4 @@
-import ./samples { Picture, Shape, gaps, june, region, scene }
+import ./samples { Picture, Shape, gaps, june, names, region, scene }
 
 fn fed(drawing: Str, scenes: [Scene], span: u32 = 30) -> Order {
   var order = Order.new(region(drawing), span)
@@ -6,13 +6,11 @@ fn fed(drawing: Str, scenes: [Scene], span: u32 = 30) -> Order {
   order
 }
 
-fn Order.names(self) -> Text { @coverage.scenes.map(shot => shot.name).sorted().join(" ") }
-
 test "pictures thirty days apart fit together, and thirty-one don't" {
   expect fed("##", [scene("a", 1, "ox"), scene("b", 31, "xo")]).is_complete()
 
   late = fed("##", [scene("a", 1, "ox"), scene("b", 32, "xo")])
-  expect not late.is_complete() and late.names() == "b"
+  expect not late.is_complete() and names(late.coverage.scenes) == "b"
 }
 
 test "with a span of 0, all the pictures are from one day" {
@@ -33,7 +31,7 @@ test "a cell reopens when its newest clear picture is too old" {
 test "an unsorted backlog completes on the first day that it can" {
   var order = fed("##", [])
   skipped = order.feed([scene("c", 90, "xx"), scene("b", 5, "xo"), scene("a", 1, "ox")])
-  expect order.is_complete() and order.today == june(5) and order.names() == "a b"
+  expect order.is_complete() and order.today == june(5) and names(order.coverage.scenes) == "a b"
   expect skipped == [Notice { name: "c", kind: :skipped_after_completion }]
 }
 
@@ -47,7 +45,7 @@ test "every scene from after the day of completion is reported as skipped" {
 
 test "the delivery is chosen from all of the last day's scenes" {
   scenes = [scene("a", 1, "ox"), scene("b", 2, "xo"), scene("c", 2, "oo"), scene("d", 3, "oo")]
-  expect fed("##", scenes).names() == "c"
+  expect names(fed("##", scenes).coverage.scenes) == "c"
 }
 
 test "a late scene counts while it's fresh" {
@@ -62,14 +60,14 @@ test "a late scene completes the order on the earliest day, which may be another
   var order = fed("###", [scene("a", 1, "oxx"), scene("c", 5, "xxo"), scene("d", 7, "oxo")])
   order.advance(june(90))
   expect order.feed([scene("b", 3, "xox"), scene("stale", -90, "xxx")]).is_empty()
-  expect order.today == june(5) and order.names() == "a b c" and order.kept.size == 3
+  expect order.today == june(5) and names(order.coverage.scenes) == "a b c" and order.kept.size == 3
 }
 
 test "a late scene that doesn't complete the order leaves its day and its cover alone" {
   var order = fed("###", [scene("a", 1, "oxx"), scene("c", 20, "xxo")])
   order.advance(june(40))
   expect order.feed([scene("b", 2, "oxo")]) == [Notice { name: "b", kind: :kept_too_old }]
-  expect order.today == june(40) and order.names() == "c" and order.kept.size == 3
+  expect order.today == june(40) and names(order.coverage.scenes) == "c" and order.kept.size == 3
 }
 
 test "a completed order outlasts its pictures" {
@@ -77,20 +75,20 @@ test "a completed order outlasts its pictures" {
   order.advance(june(100_000))
   expect order.feed([scene("a", 100_000, "x")])
     == [Notice { name: "a", kind: :skipped_after_completion }]
-  expect order.is_complete() and order.today == june(1) and order.names() == "a"
+  expect order.is_complete() and order.today == june(1) and names(order.coverage.scenes) == "a"
 }
 
 test "a scene that's fed twice counts once" {
   var order = fed("##", [scene("a", 1, "ox"), scene("a", 1, "ox")])
   expect order.feed([scene("a", 1, "ox")]) == [Notice { name: "a", kind: :skipped_repeat }]
-  expect order.names() == "a"
+  expect names(order.coverage.scenes) == "a"
 }
 
 test "a different scene with the same name refuses the whole feed" {
   var order = fed("##", [scene("a", 1, "ox")])
   other = each(scene("a", 1, "oo"), scene("a", 2, "ox"), scene("b", 2, "xx"))
   expect order.feed([scene("b", 2, "xo"), other]) fails :conflict(_)
-  expect order.names() == "a" and order.today == june(1)
+  expect names(order.coverage.scenes) == "a" and order.today == june(1)
 }
 
 test "an old scene holds its name until it's withdrawn" {
@@ -293,5 +291,5 @@ test "the offer prefers wide scenes and then newer ones, of those that are fresh
   ])
   offer = order.best_offer() else panic("it has covered cells")
   expect offer.day == june(4) and "{offer.share()}" == "80.00"
-  expect offer.delivery.scenes.map(shot => shot.name).sorted().join(" ") == "last newer"
+  expect names(offer.delivery.scenes) == "last newer"
 }

@@ -12,6 +12,8 @@ pub fn scene(name: Str, day: Int, mask: Str, left: i32 = 0, top: i32 = 0) -> Sce
 
 pub fn region(drawing: Str) -> Region { Region { rows: drawing.words().map(row => copy row) } }
 
+pub fn names(scenes: [Scene]) -> Text { scenes.map(shot => shot.name).sorted().join(" ") }
+
 // Half of the cells are clear, so that a few scenes often cover a region.
 pub table Sky | mark: Str {
   clear       | "o"

@@ -15,6 +15,18 @@ table Concurrent | arguments: Str {
   read           | "status o"
 }
 
+// A command that saves, and those that come before it, between semicolons.
+table Change | earlier: Str                       | arguments: Str {
+  create     | ""                                 | "new p wood"
+  add        | ""                                 | "add o west"
+  complete   | ""                                 | "add o west east south"
+  advance    | ""                                 | "advance o 2020-07-02"
+  rewind     | "add o west; advance o 2020-09-01" | "rewind o 2020-06-02"
+  withdraw   | "add o west east"                  | "withdraw o w"
+  close      | ""                                 | "close wet"
+  resume     | "close wet"                        | "resume wet"
+}
+
 test "an order is never overwritten, or made up" with scenarios {
   with_order(() => {
     _ = output("add o west")
@@ -53,31 +65,14 @@ test "closing and resuming take their turn with other commands" with scenarios {
   })
 }
 
-test "whatever fails, an order is closed or open" with scenarios {
-  command = each("close o", "resume o")
-  with_order(() => {
-    write_file("o", wet_season)
-    if command == "resume o" { _ = output("close o") }
-    check_all_or_nothing(command)
-  })
-}
-
 test "whatever fails, the order is the old one or the new one" with scenarios {
-  command = each("new p wood", "add o west", "add o west east south", "advance o 2020-07-02")
-  with_order(() => check_all_or_nothing(command))
-}
-
-test "whatever fails, a scene is withdrawn or still kept" with scenarios {
+  change = each(Change.all)
   with_order(() => {
-    _ = output("add o west east")
-    check_all_or_nothing("withdraw o w")
-  })
-}
+    write_file("wet", wet_season)
+    for command in change.earlier.split(';') {
+      if not command.is_empty() { _ = output(command.trim()) }
+    }
 
-test "whatever fails, an order is rewound or still on its day" with scenarios {
-  with_order(() => {
-    _ = output("add o west")
-    _ = output("advance o 2020-09-01")
-    check_all_or_nothing("rewind o 2020-06-02")
+    check_all_or_nothing(change.arguments)
   })
 }
