@@ -2,18 +2,12 @@
 """Times the commands that choose a delivery in the built program, $PROGRAM, against `status`."""
 import datetime
 import math
-import os
 import random
-import resource
 import shutil
-import subprocess
+
+from helpers import CpuTime, own_folder, run, write
 
 rng = random.Random(1)
-
-
-def run(*arguments):
-    command = [os.environ["PROGRAM"], *arguments]
-    return subprocess.run(command, check=True, stdout=subprocess.PIPE, text=True).stdout
 
 
 def write_mask(file, side, share, block):
@@ -26,8 +20,7 @@ def write_mask(file, side, share, block):
 
 def start_order(side, span, masks, share, block, per_day=1):
     """Feeds these masks to a new order, and writes the scene that would complete it to `last`."""
-    with open("region", "w") as file:
-        file.write(("#" * (side + 1) + "\n") * side)  # No mask reaches the last column.
+    write("region", ("#" * (side + 1) + "\n") * side)  # No mask reaches the last column.
     with open("passes", "w") as file:
         for n in range(masks):
             date = datetime.date(2010, 1, 1) + datetime.timedelta(n // per_day)
@@ -35,18 +28,17 @@ def start_order(side, span, masks, share, block, per_day=1):
             write_mask(file, side, share, block)
     run("new", "order", "region", "--days", str(span))
     run("add", "order", "passes")
-    with open("last", "w") as file:
-        file.write(f"scene last {date} 0 0\n" + run("map", "order").replace("o", "x").replace("#", "o"))
+    write("last", f"scene last {date} 0 0\n" + run("map", "order").replace("o", "x").replace("#", "o"))
 
 
 def seconds_to(command, *arguments, printing):
     shutil.copy("order", "copy")
-    before = resource.getrusage(resource.RUSAGE_CHILDREN)
-    assert printing in run(command, "copy", *arguments)
-    after = resource.getrusage(resource.RUSAGE_CHILDREN)
-    return after.ru_utime + after.ru_stime - before.ru_utime - before.ru_stime
+    with CpuTime() as spent:
+        assert printing in run(command, "copy", *arguments)
+    return spent.total
 
 
+@own_folder()
 def check_choosing(**kind):
     start_order(**kind)
     commands = [(["status"], "outstanding"), (["best"], "best"), (["close"], "closed"), (["add", "last"], "complete")]
@@ -56,7 +48,6 @@ def check_choosing(**kind):
     status, *choosing = map(min, zip(*rounds))
     print(kind, f"status {status:.2f} s; best, close and add", *(f"{s / status:.1f}x" for s in choosing))
     assert max(choosing) < 5 * status, (kind, status, choosing)
-    os.remove("order")
 
 
 if __name__ == "__main__":
