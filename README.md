@@ -8,6 +8,8 @@ Build it with `stet release -o out/clearsky`, and put out/ on your PATH.
 
 ## An order from start to finish
 
+The examples on this page follow one another, so run them in order, in an empty folder.
+
 Draw the region, with `#` for an ordered cell and `.` for any other. Its top left is column 0, row 0.
 
     $ printf '%s\n' '.#####' '######' '####..' > region.txt
@@ -61,9 +63,14 @@ By July 2 the first scene is too old. One more pass then finishes the order.
 `strips --min-height N` lengthens each strip that's under N rows. It keeps its columns and its top
 row, and runs on to the south. If that would pass the last row of the region's drawing, it ends on that
 row and starts further north. If the drawing has fewer than N rows, it starts at row 0 and runs past
-the last. Here's the order above as it was on June 20:
+the last. The order above is complete and has no strips, so start a second one from the same files:
 
-    $ clearsky strips forest.json --width 2 --min-height 2
+    $ clearsky new wet.json region.txt
+    No scenes yet: 0 of 15 cells covered, 15 outstanding
+    $ clearsky add wet.json june.txt
+    12 cells newly covered, 0 reopened
+    2026-06-20: 12 of 15 cells covered, 3 outstanding
+    $ clearsky strips wet.json --width 2 --min-height 2
     column,row,width,height,outstanding
     1,1,1,2,1
     3,1,2,2,2
@@ -88,17 +95,20 @@ day changes nothing, and nor does any date if the order has no day yet.
 
 If a few cells never clear, an open order can be closed with what it has. Its best day is the day, up
 to its own, on which the scenes that are fresh then cover the most, or the earliest if several tie.
-Here's the order above as it was on July 2, before its last pass:
+Suppose that the second order gets no more passes, and its first scene grows too old:
 
-    $ clearsky best forest.json
+    $ clearsky advance wet.json 2026-07-02
+    0 cells newly covered, 5 reopened
+    2026-07-02: 7 of 15 cells covered, 8 outstanding
+    $ clearsky best wet.json
     2026-06-20: best, 12 of 15 cells covered (80.00%) by 2 scenes, 3 outstanding
-    $ clearsky close forest.json --at-least 79.5
+    $ clearsky close wet.json --at-least 79.5
     5 cells newly covered, 0 reopened
     2026-06-20: closed, 12 of 15 cells covered (80.00%) by 2 scenes, 3 outstanding
     taken,scene
     2026-06-01,west-1
     2026-06-20,east-1
-    $ clearsky resume forest.json
+    $ clearsky resume wet.json
     0 cells newly covered, 5 reopened
     2026-07-02: 7 of 15 cells covered, 8 outstanding
 
@@ -268,4 +278,5 @@ Only tested:
   The choice is compared with a model.
 - That neighboring outstanding cells share a strip, which column a strip starts in, the order of the
   strips, and `--bridge`.
+- That the examples on this page print what's shown.
 - That the order's file survives a kill, a power loss, a failing disk and two commands at once.
