@@ -140,8 +140,11 @@ for a wrong command line or a file that can't be read or written, and 3 if the o
 If the output's reader has gone, as after `| head`, the command is done and ends quietly by SIGPIPE,
 which a shell shows as 141.
 
-## Limits and costs
+## Limits
 
+- A wrong date or mask that completes an order can't be undone, since no command changes a completed
+  order. It has also dropped the scenes that it doesn't deliver, so keep the files that you feed in.
+  To try a feed first, add it to a copy of the order's file.
 - The last day of the span counts, so pictures from June 1 and July 1 fit together. For the stricter
   reading, start the order with `--days 29`.
 - No scene can be left out of a delivery, but it isn't always the smallest possible set.
@@ -151,52 +154,6 @@ which a shell shows as 141.
   That orders or covers fewer cells, with no warning.
 - No comment or blank line can come between a drawing's rows, or between a header and its mask.
 - A release from before `close` refuses a closed order's file, until the order is resumed.
-
-An open order's file grows by about a byte for each cell of each mask, however old, until the scene
-is withdrawn or the order completes. Every command reads and checks the whole file, and one that
-changes the order writes it all again. So time grows with the file. On 25 million cells with 31 daily
-masks, `status` took 2 seconds and an `add` of one small scene 3. With 62, they took 7 and 9.
-
-`best`, `close` and the `add` that completes an order take about three times as long as `status`, and
-under five, even with hundreds of masks to choose from. With 93 passes over 25 million cells, each a
-twelfth clear, `status` took 6 seconds, `best` and that `add` 17, and `close` 22. With 365 passes over
-a million cells, each 2% clear, `status` took 1 second and the others about 3. While an order is
-closed, `status` takes two or three times as long, since the delivery is checked against the best day.
-
-A long history costs no look at the whole region for each of its days. With 60,000 tiny scenes over
-30,000 days and `--days 3650`, `status` and `best` each took under 0.1 seconds. Only an `add` that goes
-through those days, as for a late mask, looks at the date of each scene that was fresh on each of them.
-
-On 25 million cells, `strips` took about 0.2 seconds with or without `--min-height`, however large that
-was. Strips that nest inside one another cost more: 1,250 of them with `--width 5000` took 7 seconds.
-
-### Memory
-
-To pick a machine, add up these. The sum is enough for any command, whether the order is young, old,
-closed or complete.
-
-| For | Allow |
-|-|-|
-| The order's file, and any files given to `add` | 3.5 times their size, or 2.5 if the command saves nothing |
-| Each cell of the region's drawing, ordered or not | 25 bytes |
-| Each scene | 400 bytes |
-| Each row of a mask | 100 bytes |
-| Each row of the region | 200 bytes |
-| Each strip that `strips` lists | 50 bytes |
-| The program itself | 10 MB |
-
-So a young order's memory goes by its region, and an old one's by its file. Size the machine for the
-file that the order will grow to. The rule was measured by hand on 30 orders, with 2 to 70,000 columns
-and up to 400 million cells. The most that a command used was from about half the sum to 96% of it. These
-were the peaks on 25 million cells:
-
-| Order | File | `status` | `best` | Small `add` | `close` | `status` once closed | The rule |
-|-|-|-|-|-|-|-|-|
-| One pass over a tenth | 28 MB | 290 MB | 490 MB | 340 MB | 570 MB | 540 MB | 730 MB |
-| The same, once that has aged | 28 MB | 510 MB | 510 MB | 510 MB | 570 MB | 540 MB | 730 MB |
-| 31 daily masks, all fresh | 800 MB | 1.8 GB | 1.8 GB | 2.7 GB | 2.9 GB | 2.1 GB | 3.5 GB |
-| 62 daily masks | 1.6 GB | 3.6 GB | 3.6 GB | 5.0 GB | 5.3 GB | 3.7 GB | 6.2 GB |
-| 1.5 million scenes of 5 by 5 | 190 MB | 1.2 GB | 1.7 GB | 1.5 GB | 1.9 GB | 1.8 GB | 2.7 GB |
 
 ## What's proved, and what's tested
 
@@ -280,3 +237,24 @@ Only tested:
   strips, and `--bridge`.
 - That the examples on this page print what's shown.
 - That the order's file survives a kill, a power loss, a failing disk and two commands at once.
+
+## Time and memory
+
+An open order's file grows by about a byte for each cell of each mask, and every command takes longer
+as it grows. [COSTS.md](COSTS.md) has the times and the peaks of memory that were measured.
+
+To pick a machine's memory, add up these. The sum is enough for any command, whether the order is
+young, old, closed or complete.
+
+| For | Allow |
+|-|-|
+| The order's file, and any files given to `add` | 3.5 times their size, or 2.5 if the command saves nothing |
+| Each cell of the region's drawing, ordered or not | 25 bytes |
+| Each scene | 400 bytes |
+| Each row of a mask | 100 bytes |
+| Each row of the region | 200 bytes |
+| Each strip that `strips` lists | 50 bytes |
+| The program itself | 10 MB |
+
+So a young order's memory goes by its region, and an old one's by its file. Size the machine for the
+file that the order will grow to.
