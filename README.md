@@ -1,8 +1,14 @@
 # Clear Sky Order Coverage
 
-`clearsky` collects the cloud-free parts of satellite passes until a mapping order is covered by
-pictures taken within thirty days of each other. It reopens cells whose pictures have grown too old,
-groups the gaps into strips to request next, and ends with a small set of scenes to deliver.
+`clearsky` is a command for a satellite tasking desk. A customer orders a region photographed without
+clouds, with all the pictures taken within thirty days of each other. The desk draws the region as a
+grid of cells, and feeds in each day's pictures, called scenes, with their cloud masks. `clearsky`
+keeps track of which cells are covered, reopens those whose pictures have grown too old, and groups the
+gaps into strips to request next. When the order is complete, it lists a small set of scenes to deliver.
+
+It's proved that cloud never counts, that an order completes only when its pictures fit the time span,
+and that a completed order stays complete. Reading the input files and saving the order safely are
+mostly only tested. [A later section](#whats-proved-and-whats-tested) has the details.
 
 Build it with `stet release -o out/clearsky`, and put out/ on your PATH.
 
@@ -160,7 +166,8 @@ which a shell shows as 141.
 A scene is fresh from the day that it was taken until the order's span (`--days`) has passed, and that
 last day counts. An order's kept scenes are those in its file, fresh or not.
 
-Proved, for every input:
+### Proved for every input
+
 - A new order has the region and the span that it was given, and no command changes them. Every
   order has an ordered cell.
 - Each ordered cell is counted once, as covered or outstanding. It's covered exactly when a kept
@@ -195,48 +202,51 @@ Proved, for every input:
   `--width`. Before a strip is lengthened, each of its four edges has an outstanding cell.
 - The `outstanding` column counts those cells in each strip. It adds up to the count that `status`
   prints, or with `--on`, to the count that it would print on that day. An open order's strips are
-  never listed for any day but the one given with `--on`.
+  never listed for any day but the one given with `--on`, and it refuses that date exactly when it's
+  before the order's day.
 - No strip is shorter than `--min-height` or starts above row 0. A short one is lengthened as in
   "Strips long enough to request". With a height of 1, none is lengthened or joined.
 - If every strip can be lengthened without taking in another's outstanding cell, none is joined. If
   even one can't, the rules above still hold, but it's only tested that just the right strips are
   joined and the rest are left alone.
 
-Where the proofs stop:
+### Where the proofs stop
+
 - They start from the region, scenes and options that were read. Of the input files, it's only
   proved that an accepted region or mask is a rectangle of its own marks, and that a region has at
-  least one `#`. Also that an accepted file of scenes has at least one, that each has the name, column
-  and row of a header in that file, and that row N of its mask is the line N + 1 below that header.
-  That no row or scene is left out is only tested.
+  least one `#`. It's also proved that an accepted file of scenes has at least one, that each has the
+  name, column and row of a header in that file, and that row N of its mask is the line N + 1 below
+  that header. It's only tested that no row or scene is left out.
 - They end before the order's file is written and the output is printed.
 - They cover the calls that return, and don't rule out a panic or running out of memory.
 
-Checked at run time:
-- An order's file, each time that it's loaded. It's refused if it has no ordered cell, a misshapen
-  region or mask, two scenes with one name or one dated after its day. So is an open order whose
-  scenes cover it on a past day, and a completed one with a scene that's too old or redundant, and a
-  closed one whose delivery couldn't have been offered on its best day. Damage that leaves a possible
-  order isn't noticed.
-- That the masks in a feed are rectangles of `o`, `x` and `.`.
+### Checked at run time
 
-Only tested:
-- That the input files are read as they were written or else refused, as for text after a carriage
-  return. That each command passes on its arguments, saves its change and prints its text, the exit
-  codes, and that a date in the future is refused. That `--on` takes any date but one before an open
-  order's day.
-- The map, the rest of the status line, the lines about skipped and kept scenes and changed cells,
-  and that a refused `rewind` names the newest scene. These are compared with a model.
-- How PERCENT is read and the share is printed, the line that `best` prints, that a closed order has
-  no strips, and that its refusals say that it's closed.
-- That the time for a long backlog, or to find its best day, doesn't grow as its days times its cells,
-  and that choosing a delivery from many masks takes under five times as long as `status`.
-  slow/choosing.py tries that on 25 million cells, and has to be run by hand.
-- That the delivery is chosen from all the fresh scenes, and prefers wide ones and then newer ones.
-  The choice is compared with a model.
-- That neighboring outstanding cells share a strip, which column a strip starts in, the order of the
-  strips, and `--bridge`.
-- That the examples on this page print what's shown.
-- That the order's file survives a kill, a power loss, a failing disk and two commands at once.
+- An order's file is checked each time that it's loaded, and is never repaired. It's refused if it has
+  no ordered cell, a misshapen region or mask, two scenes with one name or one dated after its day. So
+  is an open order whose scenes cover it on a past day, and a completed one with a scene that's too
+  old or redundant, and a closed one whose delivery couldn't have been offered on its best day. Damage
+  that leaves a possible order isn't noticed.
+- The masks in each feed are checked to be rectangles of `o`, `x` and `.`.
+
+### Only tested
+
+- The input files are read as they were written or else refused, as for text after a carriage return.
+- Each command passes on its arguments, saves its change, prints its text and gives the right exit
+  code. A date in the future is refused.
+- The map, the rest of the status line, and the lines about skipped and kept scenes and changed cells
+  agree with a model. A refused `rewind` names the newest scene, as in the model.
+- PERCENT is read and the share is printed correctly, and so is the line that `best` prints. A closed
+  order has no strips, and its refusals say that it's closed.
+- The time for a long backlog, or to find its best day, doesn't grow as its days times its cells.
+  Choosing a delivery from many masks takes under five times as long as `status`. slow/choosing.py
+  tries that on 25 million cells, and has to be run by hand.
+- The delivery is chosen from all the fresh scenes, and prefers wide ones and then newer ones. The
+  choice is compared with a model.
+- Neighboring outstanding cells share a strip, and `--bridge` runs one on through rows with no gap.
+  The strips start in the right columns, and are listed in the right order.
+- The order's file survives a kill, a power loss, a failing disk and two commands at once.
+- The examples on this page print what's shown.
 
 ## Time and memory
 
@@ -258,3 +268,11 @@ young, old, closed or complete.
 
 So a young order's memory goes by its region, and an old one's by its file. Size the machine for the
 file that the order will grow to.
+
+## Finding your way in the code
+
+Start with src/main.stet, which has the commands, and src/order.stet, which has an order and its
+claims. Each file in src/ begins by saying what it's for. The tests of the commands, their helpers and
+their model are in src/commands/, and the scripts in test/ try the built program. NOTES.md has the
+rules that must always hold. To check a change, run `stet prove --thorough` and then
+`stet test --thorough --scripts`.
