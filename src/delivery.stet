@@ -1,7 +1,7 @@
 // Picks a small set of scenes to deliver. The search here only ranks them, so a mistake
 // in it can make the set larger, but can't leave a hole.
 import ./coverage { Coverage, are_all_needed, covers, show_all_of }
-import ./gaps { Gaps, Patch, cell_count }
+import ./delivery_gaps { DeliveryGaps, Patch, cell_count }
 import ./grid { have_different_names }
 
 // Leaves only the scenes to deliver.
@@ -31,7 +31,9 @@ fn is_better(a: Candidate, b: Candidate) -> Bool {
 
 // Keeps picking the scene that covers the most of what's left, and numbers the picks by name.
 fn greedy_ranks(coverage: Coverage) -> Map<Text, Int> {
-  var uncovered = Gaps.new(coverage.region), ranks = Map<Text, Int>(), queue = Heap<Candidate>()
+  var uncovered = DeliveryGaps.new(coverage.region)
+  var ranks = Map<Text, Int>()
+  var queue = Heap<Candidate>()
   for index, scene in coverage.scenes {
     patches = uncovered.clear_in(scene)
     gain = cell_count(patches)

@@ -1,15 +1,16 @@
-// The ordered cells that a choice of scenes has yet to cover, as bits. A scene is weighed against
-// them again and again, so its mask is read once, into patches that shrink along with the gaps.
+// The ordered cells that a delivery has yet to cover while it's being chosen, as bits. They only
+// serve to rank scenes, and no count comes from them. A scene is weighed against them again and
+// again, so its mask is read once, into patches that shrink along with the gaps.
 import masks
 import ./grid { Region, Scene, overlap }
 
 // Each word has a bit for each of 64 columns, and each row of the region starts a new word.
-pub type Gaps { width: Size, height: Size, words: List<u64> }
+pub type DeliveryGaps { width: Size, height: Size, words: List<u64> }
 
 // Some of the cells of one word.
 pub type Patch { word: Size, cells: u64 }
 
-pub fn Gaps.new(region: Region) -> Gaps {
+pub fn DeliveryGaps.new(region: Region) -> DeliveryGaps {
   width = region.rows.map(line => line.size).max() else 0
   var words = List<u64>()
   for row, line in region.rows {
@@ -17,11 +18,11 @@ pub fn Gaps.new(region: Region) -> Gaps {
     words.grow_to((row + 1) * width.ceil_div(64), 0)
   }
 
-  Gaps { width, height: region.rows.size, words }
+  DeliveryGaps { width, height: region.rows.size, words }
 }
 
 // Returns the gaps that the scene shows clear.
-pub simd fn Gaps.clear_in(self, scene: Scene) -> List<Patch> {
+pub simd fn DeliveryGaps.clear_in(self, scene: Scene) -> List<Patch> {
   var patches = List<Patch>()
   (top, bottom) = overlap(scene.top, scene.mask.size, @height)
   for row in top..bottom {
@@ -42,12 +43,12 @@ pub simd fn Gaps.clear_in(self, scene: Scene) -> List<Patch> {
 }
 
 // Takes the cells that have been covered out of the patches, and drops those that end up empty.
-pub fn Gaps.trim(self, edit patches: List<Patch>) {
+pub fn DeliveryGaps.trim(self, edit patches: List<Patch>) {
   for edit patch in patches { patch.cells &= @words[patch.word] }
   patches.retain(patch => patch.cells != 0)
 }
 
-pub fn Gaps.cover(edit self, patches: [Patch]) {
+pub fn DeliveryGaps.cover(edit self, patches: [Patch]) {
   for patch in patches { @words[patch.word] &= ~patch.cells }
 }
 
