@@ -111,8 +111,6 @@ pub proof fn closed_order_offers_the_most(order: Order, chosen: [Scene]) {
     fewer_leave_more_gaps(chosen, fresh_on(day, order.kept, order.span), order.coverage.region)
     prove gaps_left(delivered, order.coverage.region)
       <= gaps_on(day, order.kept, order.coverage.region, order.span)
-  } else {
-    fewer_leave_more_gaps(chosen, delivered, order.coverage.region)
   }
 }
 
